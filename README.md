@@ -1,0 +1,3 @@
+# Device Parameter Dictionary
+
+An HTTP service that keeps field devices' parameter dictionaries in Postgres.

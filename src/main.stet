@@ -1,0 +1,39 @@
+// An HTTP service that keeps field devices' parameter dictionaries in Postgres. Any number of
+// copies can share the database. NOTES.md lists the rules that must always hold.
+
+import cores
+import settings
+import system
+import server/config
+import server/db { Db }
+import server/http
+import ./access { Role }
+import ./database
+import ./routes
+
+fn main() {
+  system.private_file_modes()
+  host = settings.host("HOST") else "127.0.0.1"
+  port = settings.port("PORT") else 8080
+  tokens = access.Tokens.from_settings()
+  http_config = http.Config { staff_role: Int(Role.engineer) }
+
+  // Check the settings first, since a migration can't be undone.
+  http_config.validate(host)
+
+  var opened = db.open_from_settings(db.all_read_committed())
+  opened.migrate<database.Migrations>()
+
+  cores.each(config.core_count(port), _ => {
+    with Db = opened {
+      http.serve(
+        host,
+        port,
+        http_config,
+        request => tokens.sign_in(request),
+        http.json_errors,
+        routes.add_routes,
+      )
+    }
+  })
+}
