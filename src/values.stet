@@ -1,0 +1,52 @@
+// The types that a sub-entry can be declared with, and the values that fit each.
+
+const max_string_bytes = 255
+
+pub type Value = integer(i128) | boolean(Bool) | string(Text)
+
+type Domain = integers(lowest: i128, highest: i128) | booleans | strings
+
+pub table Type | domain: Domain {
+  int8         | :integers(-0x80, 0x7f)
+  int16        | :integers(-0x8000, 0x7fff)
+  int32        | :integers(-0x8000_0000, 0x7fff_ffff)
+  int64        | :integers(-0x8000_0000_0000_0000, 0x7fff_ffff_ffff_ffff)
+  uint8        | :integers(0, 0xff)
+  uint16       | :integers(0, 0xffff)
+  uint32       | :integers(0, 0xffff_ffff)
+  uint64       | :integers(0, 0xffff_ffff_ffff_ffff)
+  boolean      | :booleans
+  string       | :strings
+}
+
+pub fn Value.fits(self, declared: Type) -> Bool {
+  claim result == device_can_hold(declared, self)
+
+  match declared.domain {
+    :integers(lowest, highest) => self is :integer(n) and lowest <= n <= highest
+    :booleans => self is :boolean(_)
+
+    // A NUL ends a string in a device, and Postgres can't store one.
+    :strings => self is :string(text) and text.size <= max_string_bytes and not text.has('\0')
+  }
+}
+
+// The rule for the claims. It goes by the machine's own types, and not by the table above, so that
+// a wrong limit there fails the proof.
+pub spec fn device_can_hold(declared: Type, value: Value) -> Bool {
+  match value {
+    :integer(n) => match declared {
+      :int8 => i8.of(n) is not none
+      :int16 => i16.of(n) is not none
+      :int32 => i32.of(n) is not none
+      :int64 => Int.of(n) is not none
+      :uint8 => u8.of(n) is not none
+      :uint16 => u16.of(n) is not none
+      :uint32 => u32.of(n) is not none
+      :uint64 => u64.of(n) is not none
+      :boolean | :string => false
+    }
+    :boolean(_) => declared == :boolean
+    :string(text) => declared == :string and text.size <= 255 and not text.has('\0')
+  }
+}
