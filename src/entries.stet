@@ -1,0 +1,109 @@
+// One parameter of a device: its rights, and its numbered sub-entries.
+import json { Json }
+import maps
+import sql { Row }
+import ./values { Type, Value }
+
+pub type Name = Text
+  where 1 <= it.char_count() <= 100 and not it.has('\0'),
+    "must have 1 to 100 characters, and no NUL"
+
+pub table Rights | is_readable: Bool | is_writable: Bool {
+  constant       | true              | false
+  read_only      | true              | false
+  read_write     | true              | true
+  write_only     | false             | true
+}
+
+pub Rights is Json
+pub Rights is Row
+
+pub data SubEntry { name: Name, declared: Type, value: Value }
+
+pub SubEntry is Json {
+  is_saved = true
+  declared as "type"
+}
+
+pub data Entry {
+  name: Name,
+  rights: Rights,
+  sub_zero: u8 = 0,
+
+  // The others, by sub-index. They're stored in the entry's own row, beside their count.
+  sub_entries: json.AsText<Map<u8, SubEntry>> = json.AsText(Map<u8, SubEntry>()),
+}
+
+pub Entry is Row
+
+pub fn Entry.has_true_count(self) -> Bool {
+  not @sub_entries.value.has(0) and @sub_zero == maps.count(@sub_entries.value, _ => true)
+}
+
+pub fn Entry.values_fit(self) -> Bool {
+  every _, sub_entry in @sub_entries.value { sub_entry.value.fits(sub_entry.declared) }
+}
+
+pub fn Entry.is_valid(self) -> Bool { @has_true_count() and @values_fit() }
+
+// Why a request about a sub-entry was refused.
+pub type Reason = sub_index_zero | sub_index_taken | does_not_fit
+
+// Adds a sub-entry whatever the rights are, as an import does.
+pub fn Entry.insert(edit self, sub_index: u8, sub_entry: SubEntry) {
+  claim if (old self).is_valid() { @is_valid() }
+  claim if fails { identical(self, old self) }
+  claim @name == old @name and @rights == old @rights
+
+  if sub_index == 0 { fail Reason.sub_index_zero }
+  if @sub_entries.value.has(sub_index) { fail Reason.sub_index_taken }
+  if not sub_entry.value.fits(sub_entry.declared) { fail Reason.does_not_fit }
+  @sub_entries.value[sub_index] = sub_entry
+  @sub_zero += 1
+}
+
+// What a caller may see of a sub-entry. A write-only one has no value.
+pub data Reading { sub_index: u8, name: Text, declared: Type, value: Value? }
+
+pub fn Entry.read(self, sub_index: u8) -> Reading? {
+  claim (result is not none) == (sub_index == 0 or @sub_entries.value.has(sub_index))
+  claim if result is some(reading) { reading.sub_index == sub_index }
+
+  // Sub-entry zero can be read whatever the rights are.
+  claim if sub_index == 0 and @has_true_count() {
+    result?.value is some(:integer(count)) and count == @sub_entries.value.size
+  }
+
+  claim if sub_index != 0 and result is some(reading) {
+    if @rights == :write_only {
+      reading.value is none
+    } else {
+      reading.value == @sub_entries.value[sub_index].value
+    }
+  }
+
+  if sub_index == 0 {
+    return Reading {
+      sub_index,
+      name: "Number of sub-entries",
+      declared: :uint8,
+      value: :integer(@sub_zero),
+    }
+  }
+
+  found = try @sub_entries.value.get(sub_index)
+  Reading {
+    sub_index,
+    name: found.name,
+    declared: found.declared,
+    value: if @rights.is_readable { found.value } else { none },
+  }
+}
+
+// Reads sub-entry zero and then the others, in order.
+pub fn Entry.read_all(self) -> List<Reading> {
+  claim every reading in result { @read(reading.sub_index) == reading }
+
+  sub_indexes: List<u8> = [0] + @sub_entries.value.keys().sorted()
+  sub_indexes.map(sub_index => @read(sub_index) else panic("each of these is present"))
+}
