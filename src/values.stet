@@ -1,8 +1,32 @@
 // The types that a sub-entry can be declared with, and the values that fit each.
+import json { Json }
 
 const max_string_bytes = 255
 
 pub type Value = integer(i128) | boolean(Bool) | string(Text)
+
+// In JSON a value is a plain number, boolean or string. A number never passes through a float.
+pub Value is StandIn {
+  As = json.Tree
+  rejection = "must be an integer, a boolean or a string"
+
+  fn stand_in(self) -> json.Tree {
+    match self {
+      :integer(n) => :number(json.Number.of(n.text()) else panic("an integer is a JSON number"))
+      :boolean(is_on) => :bool(is_on)
+      :string(text) => :text(text)
+    }
+  }
+
+  fn from_stand_in(take tree: json.Tree) -> Value? {
+    match take tree {
+      :number(number) => :integer(i128.parse(number.source) catch _ { return none })
+      :bool(is_on) => :boolean(is_on)
+      :text(text) => :string(text)
+      :null | :list(_) | :object(_) => none
+    }
+  }
+}
 
 type Domain = integers(lowest: i128, highest: i128) | booleans | strings
 
@@ -18,6 +42,8 @@ pub table Type | domain: Domain {
   boolean      | :booleans
   string       | :strings
 }
+
+pub Type is Json
 
 pub fn Value.fits(self, declared: Type) -> Bool {
   claim result == device_can_hold(declared, self)

@@ -30,3 +30,17 @@ test "a string has up to 255 bytes, and no NUL" {
   expect not Value.string("é".repeat(128)).fits(:string)
   expect not Value.string("a\0b").fits(:string)
 }
+
+test "a value reads back from its JSON" (value: Value) {
+  expect json.decode<Value>(json.encode(value)) == value
+}
+
+test "JSON keeps every digit of a 64-bit integer" {
+  expect json.encode(Value.integer(18_446_744_073_709_551_615)) == "18446744073709551615"
+  expect json.decode<Value>("-9223372036854775807") == :integer(-9_223_372_036_854_775_807)
+}
+
+test "JSON that isn't an integer, a boolean or a string isn't rounded into one" {
+  expect json.try_decode<Value>(each("1.5", "1.0", "1e2", "null", "[1]", `{}`, "9".repeat(40)))
+    is none
+}
