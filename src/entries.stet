@@ -46,8 +46,8 @@ pub fn Entry.values_fit(self) -> Bool {
 
 pub fn Entry.is_valid(self) -> Bool { @has_true_count() and @values_fit() }
 
-// Why a request about a sub-entry was refused.
-pub type Reason = sub_index_zero | sub_index_taken | does_not_fit
+// Why a request was refused.
+pub type Reason = sub_index_zero | sub_index_taken | index_taken | does_not_fit | dictionary_full
 
 // Adds a sub-entry whatever the rights are, as an import does.
 pub fn Entry.insert(edit self, sub_index: u8, sub_entry: SubEntry) {
