@@ -5,4 +5,6 @@ limits src/main.stet
   may listen on ($HOST or 127.0.0.1):($PORT or 8080)
   may connect to $DATABASE_URL
 
+  // A group's key can name any device's rows.
+  only src/storage may use db.unchecked
   nobody may use other opt-outs

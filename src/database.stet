@@ -1,5 +1,7 @@
 // The tables.
 import server/db
+import server/db_group
+import server/idempotency_sql
 
 pub type Migrations {}
 
@@ -11,6 +13,21 @@ pub Migrations is db.Schema {
     db.step(
       "create_device",
       "create table device (id bigserial primary key, name text not null unique)",
+    ),
+    idempotency_sql.create_table,
+    db_group.create_table,
+    db.step(
+      "create_entry",
+      """
+        create table entry (
+          device_id bigint not null references device,
+          index integer not null check (index between 0 and 65535),
+          name text not null,
+          rights text not null,
+          sub_zero smallint not null,
+          sub_entries jsonb not null,
+          primary key (device_id, index))
+        """,
     ),
   ]
 }

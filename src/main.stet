@@ -10,6 +10,10 @@ import server/http
 import ./access { Role }
 import ./database
 import ./routes
+import ./storage
+
+// Nothing else writes to the database, so nothing gets around the rules that it keeps.
+claim never uses Db.write except [storage.update]
 
 fn main() {
   system.private_file_modes()
@@ -21,6 +25,7 @@ fn main() {
   // Check the settings first, since a migration can't be undone.
   http_config.validate(host)
 
+  // Changes to one device take turns by its lock, so they needn't be serializable.
   var opened = db.open_from_settings(db.all_read_committed())
   opened.migrate<database.Migrations>()
 

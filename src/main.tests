@@ -1,7 +1,8 @@
 // These tests run the real server beside an empty database, on a simulated network and clock.
 import keys { FakeKeys }
+import tasks
 import server/db { Schema }
-import server/scenarios { TestClient, anonymous, as_user }
+import server/scenarios { Reply, TestClient, anonymous, as_user }
 import server/test_db
 
 with scenarios
@@ -34,5 +35,83 @@ test "engineers and tools list the devices, and strangers can't" {
     expect tool().get("/devices").int_at("items.size") == 0
     expect anonymous().get("/devices").status() == 401
     expect client("mallory").get("/devices").status() == 401
+  })
+}
+
+const drive: Str = `
+  {"name": "Drive", "entries": [
+    {"index": 4096, "name": "Device type", "rights": "constant", "sub_entries": [
+      {"sub_index": 1, "name": "Profile", "type": "uint32", "value": 402}]},
+    {"index": 4120, "name": "Identity", "rights": "read_only", "sub_entries": [
+      {"sub_index": 4, "name": "Serial", "type": "uint64", "value": 18446744073709551615}]},
+    {"index": 12288, "name": "Unlock", "rights": "write_only", "sub_entries": [
+      {"sub_index": 1, "name": "Password", "type": "string", "value": "open sesame"}]},
+    {"index": 8192, "name": "Ramp", "rights": "read_write", "sub_entries": [
+      {"sub_index": 5, "name": "Label", "type": "string", "value": "Förderband"},
+      {"sub_index": 1, "name": "Speed", "type": "uint16", "value": 1500},
+      {"sub_index": 2, "name": "Trim", "type": "int8", "value": -5},
+      {"sub_index": 3, "name": "Enabled", "type": "boolean", "value": true}]}]}
+  `
+
+// Returns the device's path.
+fn import_drive(name: Str = "Drive") -> Text {
+  "/devices/{engineer().post("/devices", drive.replace("Drive", name)).int_at("id")}"
+}
+
+fn stored_entries() -> List<List<Text?>> {
+  test_db.rows("select * from entry order by device_id, index")
+}
+
+fn refusal(reply: Reply) -> Text { "{reply.status()} {reply.text_at("code")}" }
+
+test "an imported device is listed, and its name can't be used again" {
+  with_server(() => {
+    _ = import_drive()
+    before = stored_entries()
+    expect before.size == 4
+    expect tool().get("/devices").text_at("items.0.name") == "Drive"
+    expect refusal(engineer().post("/devices", drive.replace("402", "1"))) == "409 name_taken"
+    expect stored_entries() == before
+  })
+}
+
+test "of two imports with one name at once, one is saved" {
+  with_server(() => {
+    statuses = tasks.map_index(2, i => client(["ann", "bo"][i]).post("/devices", drive).status())
+    expect statuses.sorted() == [201, 409] and stored_entries().size == 4
+  })
+}
+
+test "an import with a fault says where it is, and saves nothing" {
+  with_server(() => {
+    misfit = engineer().post("/devices", drive.replace("-5", "-129"))
+    expect refusal(misfit) == "422 does_not_fit"
+    expect misfit.text_at("error").starts_with("index 8192, sub-index 2: ")
+    expect refusal(engineer().post("/devices", drive.replace("4120", "4096"))) == "409 index_taken"
+
+    malformed = [
+      ("4096", "65536"),
+      ("4096", "-1"),
+      (`"sub_index": 5`, `"sub_index": 256`),
+      ("uint32", "uint33"),
+      ("constant", "const"),
+      ("1500", "1.5"),
+      ("Ramp", ""),
+      ("Ramp", `\u0000`),
+      ("Speed", `\u0000`),
+    ]
+    for (good, bad) in malformed {
+      expect engineer().post("/devices", drive.replace(good, bad)).status() == 400
+    }
+
+    expect stored_entries().is_empty() and tool().get("/devices").int_at("items.size") == 0
+  })
+}
+
+test "only engineers import" {
+  with_server(() => {
+    expect anonymous().post("/devices", drive).status() == 401
+    expect tool().post("/devices", drive).status() == 403
+    expect client("both").post("/devices", drive).status() == 403
   })
 }

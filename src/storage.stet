@@ -1,0 +1,79 @@
+// Loads and saves dictionaries. Every write goes through `update`, so its rules cover every route.
+import error
+import json { Json }
+import sql { Row }
+import server/db { Tx }
+import server/db_group
+import ./dictionaries { Dictionary, NewDevice, Refusal }
+
+fn declare_tables(edit dictionary: Dictionary, edit tables: db_group.Tables) {
+  tables.row("device (id)", edit dictionary.device)
+  tables.rows("entry (device_id, index)", edit dictionary.entries)
+}
+
+// These claims are proved for each change that the program passes.
+fn keep_rules(
+  edit dictionary: Dictionary,
+  change: pure fn(edit Dictionary) fails Refusal | error.Error,
+) {
+  // Each sub-entry zero is its entry's count, and each value fits its type.
+  claim if succeeds and (old dictionary).is_valid() { dictionary.is_valid() }
+
+  // A constant or read-only entry never changes.
+  claim every index: Int {
+    if succeeds
+        and (old dictionary).entries.get(index) is some(entry)
+        and entry.rights is :constant | :read_only {
+      dictionary.entries.get(index) == some(entry)
+    }
+  }
+
+  // No entry is lost or given other rights, so a write-only one never becomes readable.
+  claim every index: Int {
+    if succeeds and (old dictionary).entries.get(index) is some(entry) {
+      dictionary.entries.get(index)?.rights == entry.rights
+    }
+  }
+
+  change(edit dictionary)
+}
+
+// Locks the device's dictionary, and saves what `change` does to it. If that fails, nothing is
+// saved.
+pub fn update(
+  edit tx: Tx,
+  device_id: Int,
+  change: pure fn(edit Dictionary) fails Refusal | error.Error,
+) {
+  _ = db_group.update(
+    edit tx,
+    db_group.key(["{device_id}"]),
+    Dictionary {},
+    declare_tables,
+    Dictionary.is_valid,
+    dictionary => keep_rules(edit dictionary, change),
+  )
+}
+
+// Returns the new device's id.
+pub fn import_device(edit tx: Tx, new: NewDevice) -> Int {
+  // If two imports race past this, the column's unique key refuses one.
+  if tx.one<Int>("select id from device where name = {new.name}") is not none {
+    fail error.conflict("another device has that name", code: "name_taken")
+  }
+
+  device_id = db_group.next_id(edit tx, "device (id)")
+  update(edit tx, device_id, dictionary => {
+    if not dictionary.entries.is_empty() { panic("a new id has no entries yet") }
+    dictionary = new.build()
+  })
+
+  device_id
+}
+
+pub data ListedDevice is Json, Row { id: Int, name: Text }
+
+pub fn list_devices(wanted: db.PageRequest) -> db.Page<ListedDevice> {
+  devices: sql.Rows<ListedDevice> = "select id, name from device"
+  db.page<ListedDevice>(devices, "id", wanted)
+}
