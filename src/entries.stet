@@ -47,7 +47,15 @@ pub fn Entry.values_fit(self) -> Bool {
 pub fn Entry.is_valid(self) -> Bool { @has_true_count() and @values_fit() }
 
 // Why a request was refused.
-pub type Reason = sub_index_zero | sub_index_taken | index_taken | does_not_fit | dictionary_full
+pub type Reason =
+  | no_such_entry
+  | no_such_sub_entry
+  | write_only
+  | sub_index_zero
+  | sub_index_taken
+  | index_taken
+  | does_not_fit
+  | dictionary_full
 
 // Adds a sub-entry whatever the rights are, as an import does.
 pub fn Entry.insert(edit self, sub_index: u8, sub_entry: SubEntry) {
@@ -64,6 +72,7 @@ pub fn Entry.insert(edit self, sub_index: u8, sub_entry: SubEntry) {
 
 // What a caller may see of a sub-entry. A write-only one has no value.
 pub data Reading { sub_index: u8, name: Text, declared: Type, value: Value? }
+pub Reading is Json { declared as "type" }
 
 pub fn Entry.read(self, sub_index: u8) -> Reading? {
   claim (result is not none) == (sub_index == 0 or @sub_entries.value.has(sub_index))

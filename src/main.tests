@@ -115,3 +115,53 @@ test "only engineers import" {
     expect client("both").post("/devices", drive).status() == 403
   })
 }
+
+// Returns the JSON of the value at an address such as "8192/1".
+fn value_at(device: Str, address: Str) -> Text {
+  tool().get("{device}/entries/{address}").json_at("value")
+}
+
+test "a tool reads values by index and sub-index" {
+  with_server(() => {
+    device = import_drive()
+    expect tool().get("{device}/entries/8192/1").body
+      == `{"sub_index":1,"name":"Speed","type":"uint16","value":1500}`
+    expect value_at(device, "0x2000/0") == "4"
+    expect value_at(device, "0x2000/2") == "-5"
+    expect value_at(device, "0x2000/3") == "true"
+    expect value_at(device, "0x2000/5") == `"Förderband"`
+    expect value_at(device, "0x1018/4") == "18446744073709551615"
+    expect anonymous().get("{device}/entries/8192/1").status() == 401
+  })
+}
+
+test "a whole entry is read in order, from sub-entry zero" {
+  with_server(() => {
+    ramp = tool().get("{import_drive()}/entries/0x2000")
+    expect ramp.int_at("index") == 8192 and ramp.text_at("name") == "Ramp"
+    expect ramp.text_at("rights") == "read_write" and ramp.int_at("sub_entries.size") == 5
+    expect List.filled_by(5, i => ramp.int_at("sub_entries.{i}.sub_index")) == [0, 1, 2, 3, 5]
+  })
+}
+
+test "an address that isn't there gets 404, and doesn't wrap around to one that is" {
+  with_server(() => {
+    device = import_drive()
+    expect refusal(tool().get("{device}/entries/8192/4")) == "404 no_such_sub_entry"
+    expect refusal(tool().get("{device}/entries/8193/1")) == "404 no_such_entry"
+    expect refusal(tool().get("/devices/99/entries/8192/1")) == "404 no_such_entry"
+    for address in ["0x12000/1", "8192/257", "0x/1", "-1/1", "ramp"] {
+      expect tool().get("{device}/entries/{address}").status() == 404
+    }
+  })
+}
+
+test "a write-only value isn't shown, even to an engineer" {
+  with_server(() => {
+    device = import_drive()
+    expect refusal(engineer().get("{device}/entries/0x3000/1")) == "409 write_only"
+    expect engineer().get("{device}/entries/0x3000").json_at("sub_entries.1")
+      == `{"sub_index":1,"name":"Password","type":"string"}`
+    expect value_at(device, "0x3000/0") == "1"
+  })
+}

@@ -7,7 +7,7 @@ import server/owned
 import server/verbs { Verbs }
 import ./access { Engineer, EngineerOrTool }
 import ./dictionaries { NewDevice, Refusal }
-import ./entries { Reason }
+import ./entries { Entry, Reading, Reason, Rights }
 import ./storage { ListedDevice }
 
 pub fn add_routes(edit router: http.Router<Text>) {
@@ -15,6 +15,28 @@ pub fn add_routes(edit router: http.Router<Text>) {
   router.with(http.Options { max_body: 32_000_000, cpu: 5s }, large => {
     large.change("POST /devices", import_device)
   })
+
+  router.read("GET /devices/:id/entries/:index", read_entry)
+  router.read("GET /devices/:id/entries/:index/:sub_index", read_sub_entry)
+}
+
+// An index in a path. Devices' manuals give them in hex, so 0x2000 is taken as well as 8192.
+type PathIndex { number: u16 }
+
+PathIndex is Shown {
+  fn text(self) -> Text { "{@number}" }
+}
+
+PathIndex is FromText {
+  fn read(text: Str) -> PathIndex? {
+    number = try if text.strip_prefix("0x") is some(digits) {
+      digits.parse_digits(16)
+    } else {
+      text.parse_digits(10)
+    }
+
+    PathIndex { number: try u16.of(number) }
+  }
 }
 
 fn list_devices(_: EngineerOrTool, paging: owned.Wanted<100>) -> Page<ListedDevice> {
@@ -28,14 +50,46 @@ fn import_device(_: Engineer, edit tx: Tx, new: NewDevice) -> Created<Imported> 
   Created(Imported { id })
 }
 
+// ## Reading
+
+fn found_entry(id: Int, index: u16) -> Entry {
+  storage.find_entry(id, index) else fail refused(Refusal { index, reason: :no_such_entry })
+}
+
+data EntryReply is Json { index: u16, name: Text, rights: Rights, sub_entries: List<Reading> }
+
+fn read_entry(_: EngineerOrTool, id: Int, index: PathIndex) -> EntryReply {
+  entry = found_entry(id, index.number)
+  EntryReply {
+    index: index.number,
+    name: entry.name,
+    rights: entry.rights,
+    sub_entries: entry.read_all(),
+  }
+}
+
+fn read_sub_entry(_: EngineerOrTool, id: Int, index: PathIndex, sub_index: u8) -> Reading {
+  reading = found_entry(id, index.number).read(sub_index)
+    else fail refused(Refusal { index: index.number, sub_index, reason: :no_such_sub_entry })
+
+  if reading.value is none {
+    fail refused(Refusal { index: index.number, sub_index, reason: :write_only })
+  }
+
+  reading
+}
+
 // ## Refusals
 
 table explain(reason: Reason) -> (u16, Literal) {
-  :does_not_fit    => (422, "the value doesn't fit the declared type")
-  :sub_index_zero  => (422, "sub-entry zero is the count, which the service keeps")
-  :index_taken     => (409, "there's already an entry at that index")
-  :sub_index_taken => (409, "there's already a sub-entry at that sub-index")
-  :dictionary_full => (409, "the dictionary would have too many sub-entries")
+  :no_such_entry     => (404, "there's no such entry")
+  :no_such_sub_entry => (404, "there's no such sub-entry")
+  :write_only        => (409, "the entry is write-only")
+  :does_not_fit      => (422, "the value doesn't fit the declared type")
+  :sub_index_zero    => (422, "sub-entry zero is the count, which the service keeps")
+  :index_taken       => (409, "there's already an entry at that index")
+  :sub_index_taken   => (409, "there's already a sub-entry at that sub-index")
+  :dictionary_full   => (409, "the dictionary would have too many sub-entries")
 }
 
 fn refused(refusal: Refusal) -> error.Error {

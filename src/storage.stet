@@ -5,6 +5,7 @@ import sql { Row }
 import server/db { Tx }
 import server/db_group
 import ./dictionaries { Dictionary, NewDevice, Refusal }
+import ./entries { Entry }
 
 fn declare_tables(edit dictionary: Dictionary, edit tables: db_group.Tables) {
   tables.row("device (id)", edit dictionary.device)
@@ -76,4 +77,8 @@ pub data ListedDevice is Json, Row { id: Int, name: Text }
 pub fn list_devices(wanted: db.PageRequest) -> db.Page<ListedDevice> {
   devices: sql.Rows<ListedDevice> = "select id, name from device"
   db.page<ListedDevice>(devices, "id", wanted)
+}
+
+pub fn find_entry(device_id: Int, index: u16) -> Entry? {
+  db.one<Entry>("select * from entry where device_id = {device_id} and index = {index}")
 }
