@@ -60,3 +60,103 @@ pub fn NewDevice.build(self) -> Dictionary {
 
   dictionary
 }
+
+// ## Writing
+
+pub data Write is Json { index: u16, sub_index: u8, value: Value }
+
+// Makes all of the writes, in order, or fails for the first that's refused and makes none.
+pub fn Dictionary.write_all(edit self, writes: [Write]) {
+  claim succeeds == every write in writes { is_allowed(old self, write) }
+  claim if fails { identical(self, old self) }
+  claim if (old self).is_valid() { @is_valid() }
+  claim keeps_rights(old self, self)
+
+  // Each sub-entry holds the last value that was written to it, and keeps its name and type.
+  claim every index: u16, sub_index: u8 {
+    if succeeds {
+      sub_entry_at(self, index, sub_index)
+        == after_writes(sub_entry_at(old self, index, sub_index), index, sub_index, writes)
+    }
+  }
+
+  var staged = copy self
+  for done, write in writes {
+    invariant every earlier in writes[..done] { is_allowed(self, earlier) }
+    invariant if @is_valid() { staged.is_valid() }
+    invariant keeps_rights(self, staged)
+    invariant every index: u16, sub_index: u8 {
+      sub_entry_at(staged, index, sub_index)?.declared
+        == sub_entry_at(self, index, sub_index)?.declared
+    }
+
+    invariant every index: u16, sub_index: u8 {
+      sub_entry_at(staged, index, sub_index)
+        == after_writes(sub_entry_at(self, index, sub_index), index, sub_index, writes[..done])
+    }
+
+    staged.write(write)
+  }
+
+  self = staged
+}
+
+fn Dictionary.write(edit self, write: Write) {
+  claim succeeds == is_allowed(old self, write)
+  claim if (old self).is_valid() { @is_valid() }
+  claim keeps_rights(old self, self)
+  claim every index: u16, sub_index: u8 {
+    if succeeds {
+      sub_entry_at(self, index, sub_index)
+        == after_write(sub_entry_at(old self, index, sub_index), index, sub_index, write)
+    }
+  }
+
+  edit entry = @entries.get(write.index)
+    else fail Refusal { index: write.index, sub_index: write.sub_index, reason: :no_such_entry }
+  entry.write(write.sub_index, write.value) catch reason {
+    fail Refusal { index: write.index, sub_index: write.sub_index, reason }
+  }
+}
+
+// ## Terms for the claims
+// These are written apart from the code, so that a mistake in one isn't also in the other.
+
+spec fn sub_entry_at(dictionary: Dictionary, index: u16, sub_index: u8) -> SubEntry? {
+  entry = try dictionary.entries.get(index)
+  entry.sub_entries.value.get(sub_index)
+}
+
+spec fn is_open_to_change(dictionary: Dictionary, index: u16) -> Bool {
+  dictionary.entries.get(index) is some(entry) and entry.rights is :read_write | :write_only
+}
+
+spec fn is_allowed(dictionary: Dictionary, write: Write) -> Bool {
+  is_open_to_change(dictionary, write.index)
+    and write.sub_index != 0
+    and sub_entry_at(dictionary, write.index, write.sub_index) is some(target)
+    and values.device_can_hold(target.declared, write.value)
+}
+
+spec fn keeps_rights(before: Dictionary, after: Dictionary) -> Bool {
+  every index: Int {
+    after.entries.get(index)?.rights == before.entries.get(index)?.rights
+      and (before.entries.get(index)?.rights is not some(:constant | :read_only)
+        or identical(after.entries.get(index), before.entries.get(index)))
+  }
+}
+
+spec fn after_write(before: SubEntry?, index: u16, sub_index: u8, write: Write) -> SubEntry? {
+  if write.index != index or write.sub_index != sub_index { return before }
+  SubEntry { ..try before, value: write.value }
+}
+
+spec fn after_writes(before: SubEntry?, index: u16, sub_index: u8, writes: [Write]) -> SubEntry? {
+  last = writes.last() else return before
+  after_write(
+    after_writes(before, index, sub_index, writes[..writes.size - 1]),
+    index,
+    sub_index,
+    last,
+  )
+}

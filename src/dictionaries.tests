@@ -56,3 +56,50 @@ test "an import may reach the limit on size, and not pass it" {
     ..,
   }
 }
+
+fn write(index: u16, sub_index: u8, n: Int) -> Write {
+  Write { index, sub_index, value: :integer(n) }
+}
+
+fn one_of_each() -> Dictionary {
+  imported([
+    entry(1, :constant, [byte(1, 10)]),
+    entry(2, :read_only, [byte(1, 20)]),
+    entry(3, :read_write, [byte(1, 30), byte(2, 31)]),
+    entry(4, :write_only, [byte(1, 40)]),
+  ])
+}
+
+test "a batch changes what it names, and the last write to an address wins" {
+  var drive = one_of_each()
+  drive.write_all([write(3, 2, 1), write(4, 1, 255), write(3, 2, 0)])
+  expect drive == imported([
+    entry(1, :constant, [byte(1, 10)]),
+    entry(2, :read_only, [byte(1, 20)]),
+    entry(3, :read_write, [byte(1, 30), byte(2, 0)]),
+    entry(4, :write_only, [byte(1, 255)]),
+  ])
+}
+
+test "one refused write, wherever it comes, stops the whole batch" {
+  refused: List<(Write, Reason)> = [
+    (write(1, 1, 11), :not_writable),
+    (write(2, 1, 20), :not_writable),  // That's the value that it already has.
+    (write(3, 0, 2), :sub_index_zero),
+    (write(3, 1, 256), :does_not_fit),
+    (write(4, 1, -1), :does_not_fit),
+    (write(3, 3, 0), :no_such_sub_entry),
+    (write(5, 1, 0), :no_such_entry),
+  ]
+
+  (bad, reason) = refused[each(0..refused.size)]
+  var drive = one_of_each(), writes: List<Write> = [write(3, 1, 1), write(4, 1, 2)]
+  writes.insert(each(0..=2), bad)
+  expect drive.write_all(writes) fails Refusal {
+    index: bad.index,
+    sub_index: bad.sub_index,
+    reason,
+  }
+
+  expect drive == one_of_each()
+}

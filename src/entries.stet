@@ -51,6 +51,7 @@ pub type Reason =
   | no_such_entry
   | no_such_sub_entry
   | write_only
+  | not_writable
   | sub_index_zero
   | sub_index_taken
   | index_taken
@@ -68,6 +69,16 @@ pub fn Entry.insert(edit self, sub_index: u8, sub_entry: SubEntry) {
   if not sub_entry.value.fits(sub_entry.declared) { fail Reason.does_not_fit }
   @sub_entries.value[sub_index] = sub_entry
   @sub_zero += 1
+}
+
+pub fn Entry.write(edit self, sub_index: u8, value: Value) {
+  claim if (old self).is_valid() { @is_valid() }
+
+  if not @rights.is_writable { fail Reason.not_writable }
+  if sub_index == 0 { fail Reason.sub_index_zero }
+  edit target = @sub_entries.value.get(sub_index) else fail Reason.no_such_sub_entry
+  if not value.fits(target.declared) { fail Reason.does_not_fit }
+  target.value = value
 }
 
 // What a caller may see of a sub-entry. A write-only one has no value.

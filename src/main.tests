@@ -2,7 +2,7 @@
 import keys { FakeKeys }
 import tasks
 import server/db { Schema }
-import server/scenarios { Reply, TestClient, anonymous, as_user }
+import server/scenarios { Reply, TestClient, anonymous, as_user, kill, start }
 import server/test_db
 
 with scenarios
@@ -163,5 +163,117 @@ test "a write-only value isn't shown, even to an engineer" {
     expect engineer().get("{device}/entries/0x3000").json_at("sub_entries.1")
       == `{"sub_index":1,"name":"Password","type":"string"}`
     expect value_at(device, "0x3000/0") == "1"
+  })
+}
+
+// Each write is an index, a sub-index and the JSON of a value.
+fn push(by: TestClient, device: Str, writes: [(Int, Int, Str)]) -> Reply {
+  items = writes.map(
+    ((
+      index,
+      sub_index,
+      value,
+    )) => "\{\"index\": {index}, \"sub_index\": {sub_index}, \"value\": {value}}"
+  )
+  by.post("{device}/writes", "\{\"writes\": [{items.join(", ")}]}")
+}
+
+test "a batch is saved to its own device, and outlasts a restart" {
+  with_server(() => {
+    (device, other) = (import_drive(), import_drive("Spare"))
+    writes: List<(Int, Int, Str)> = [
+      (8192, 1, "65535"),
+      (8192, 3, "false"),
+      (12288, 1, `"swordfish"`),
+    ]
+    expect push(engineer(), device, writes).status() == 204
+    expect push(engineer(), device, []).status() == 204
+    kill()
+    start([])
+    expect value_at(device, "8192/1") == "65535" and value_at(device, "8192/3") == "false"
+    expect value_at(device, "8192/2") == "-5" and value_at(other, "8192/1") == "1500"
+    expect test_db.rows("select device_id from entry where sub_entries::text like '%swordfish%'")
+      == [["1"]]
+  })
+}
+
+test "a batch with one bad write changes nothing" {
+  with_server(() => {
+    device = import_drive()
+    before = stored_entries()
+    cases: List<((Int, Int, Str), Str)> = [
+      ((4096, 1, "403"), "409 not_writable"),
+      ((4120, 4, "1"), "409 not_writable"),
+      ((8192, 0, "4"), "422 sub_index_zero"),
+      ((8192, 1, "65536"), "422 does_not_fit"),
+      ((8192, 1, "-1"), "422 does_not_fit"),
+      ((8192, 1, `"1"`), "422 does_not_fit"),
+      ((8192, 3, "1"), "422 does_not_fit"),
+      ((8192, 5, `"a\u0000"`), "422 does_not_fit"),
+      ((8192, 4, "1"), "404 no_such_sub_entry"),
+      ((8193, 1, "1"), "404 no_such_entry"),
+    ]
+
+    for (bad, expected) in cases {
+      expect refusal(push(engineer(), device, [(8192, 2, "7"), bad, (8192, 1, "8")])) == expected
+    }
+
+    expect push(engineer(), device, [(8192, 2, "7"), (8192, 1, "0.5")]).status() == 400
+    expect push(engineer(), "/devices/99", []).status() == 404
+    expect push(tool(), device, [(8192, 2, "7")]).status() == 403
+    expect stored_entries() == before
+  })
+}
+
+test "one value is edited by its address" {
+  with_server(() => {
+    device = import_drive()
+    expect engineer().put("{device}/entries/0x2000/2", `{"value": -128}`).status() == 204
+    expect refusal(engineer().put("{device}/entries/0x2000/2", `{"value": 128}`))
+      == "422 does_not_fit"
+    expect refusal(engineer().put("{device}/entries/0x1000/1", `{"value": 1}`))
+      == "409 not_writable"
+    expect tool().put("{device}/entries/0x2000/2", `{"value": 1}`).status() == 403
+    expect value_at(device, "0x2000/2") == "-128"
+  })
+}
+
+test "batches that are pushed at once are neither mixed nor lost" {
+  with_server(() => {
+    device = import_drive()
+    statuses = tasks.map_index(4, i => {
+      if i == 3 {
+        return push(client("bo"), device, [(8192, 3, "false")]).status()
+      }
+
+      push(engineer(), device, [(8192, 1, "{i}"), (8192, 2, "{i}")]).status()
+    })
+
+    expect statuses == [204, 204, 204, 204]
+    expect value_at(device, "8192/1") == value_at(device, "8192/2")
+    expect value_at(device, "8192/3") == "false"
+  })
+}
+
+test "whatever fails, a batch is saved whole or not at all" {
+  set_time_limit(5m)
+  with_server(() => {
+    device = import_drive()
+    reply = simulate(() => push(engineer(), device, [
+      (8192, 5, `"swordfish"`),
+      (12288, 1, `"swordfish"`),
+    ]))
+    changed = test_db.rows("select index from entry where sub_entries::text like '%swordfish%'")
+    expect changed.size == 2 or (changed.is_empty() and reply.end is not :status(204))
+  })
+}
+
+test "a retry under the same key doesn't undo a later write" {
+  with_server(() => {
+    (device, ann) = (import_drive(), engineer().with_header("idempotency-key", "first"))
+    expect push(ann, device, [(8192, 1, "1")]).status() == 204
+    expect push(client("bo"), device, [(8192, 1, "2")]).status() == 204
+    expect push(ann, device, [(8192, 1, "1")]).status() == 204
+    expect value_at(device, "8192/1") == "2"
   })
 }

@@ -6,18 +6,21 @@ import server/http { Created }
 import server/owned
 import server/verbs { Verbs }
 import ./access { Engineer, EngineerOrTool }
-import ./dictionaries { NewDevice, Refusal }
+import ./dictionaries { Dictionary, NewDevice, Refusal, Write }
 import ./entries { Entry, Reading, Reason, Rights }
 import ./storage { ListedDevice }
+import ./values { Value }
 
 pub fn add_routes(edit router: http.Router<Text>) {
   router.read("GET /devices", list_devices)
   router.with(http.Options { max_body: 32_000_000, cpu: 5s }, large => {
     large.change("POST /devices", import_device)
+    large.change("POST /devices/:id/writes", write_batch)
   })
 
   router.read("GET /devices/:id/entries/:index", read_entry)
   router.read("GET /devices/:id/entries/:index/:sub_index", read_sub_entry)
+  router.change("PUT /devices/:id/entries/:index/:sub_index", write_one)
 }
 
 // An index in a path. Devices' manuals give them in hex, so 0x2000 is taken as well as 8192.
@@ -79,12 +82,37 @@ fn read_sub_entry(_: EngineerOrTool, id: Int, index: PathIndex, sub_index: u8) -
   reading
 }
 
+// ## Changing
+
+fn edit_device(edit tx: Tx, id: Int, change: pure fn(edit Dictionary) fails Refusal) {
+  storage.update(edit tx, id, dictionary => {
+    if dictionary.device is none { fail error.not_found("there's no such device") }
+    change(edit dictionary)
+  }) catch Refusal(refusal) {
+    fail refused(refusal)
+  }
+}
+
+data Batch is Json { writes: List<Write> }
+
+fn write_batch(_: Engineer, edit tx: Tx, id: Int, batch: Batch) {
+  edit_device(edit tx, id, dictionary => dictionary.write_all(batch.writes))
+}
+
+data NewValue is Json { value: Value }
+
+fn write_one(_: Engineer, edit tx: Tx, id: Int, index: PathIndex, sub_index: u8, new: NewValue) {
+  write = Write { index: index.number, sub_index, value: new.value }
+  edit_device(edit tx, id, dictionary => dictionary.write_all([write]))
+}
+
 // ## Refusals
 
 table explain(reason: Reason) -> (u16, Literal) {
   :no_such_entry     => (404, "there's no such entry")
   :no_such_sub_entry => (404, "there's no such sub-entry")
   :write_only        => (409, "the entry is write-only")
+  :not_writable      => (409, "the entry is constant or read-only")
   :does_not_fit      => (422, "the value doesn't fit the declared type")
   :sub_index_zero    => (422, "sub-entry zero is the count, which the service keeps")
   :index_taken       => (409, "there's already an entry at that index")
