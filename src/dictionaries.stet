@@ -1,5 +1,6 @@
 // A device's whole dictionary, as one value.
 import json { Json }
+import maps
 import sql { Row }
 import ./entries { Entry, Name, Reason, Rights, SubEntry }
 import ./values { Type, Value }
@@ -117,6 +118,47 @@ fn Dictionary.write(edit self, write: Write) {
   entry.write(write.sub_index, write.value) catch reason {
     fail Refusal { index: write.index, sub_index: write.sub_index, reason }
   }
+}
+
+// ## Adding and removing sub-entries
+
+pub fn Dictionary.add_sub_entry(edit self, index: u16, new: NewSubEntry) {
+  claim every at: u16, sub_index: u8 {
+    if succeeds and at == index and sub_index == new.sub_index {
+      sub_entry_at(old self, at, sub_index) is none
+        and sub_entry_at(self, at, sub_index)
+          == SubEntry { name: new.name, declared: new.declared, value: new.value }
+    } else {
+      sub_entry_at(self, at, sub_index) == sub_entry_at(old self, at, sub_index)
+    }
+  }
+
+  is_full = maps.sum(@entries, each => 1 + Int(each.sub_zero)) >= max_sub_entries
+  {
+    edit entry = @entries.get(index) else fail Reason.no_such_entry
+    if not entry.rights.is_writable { fail Reason.not_writable }
+    if is_full { fail Reason.dictionary_full }
+    entry.insert(new.sub_index, new.content())
+  } catch reason {
+    fail Refusal { index, sub_index: new.sub_index, reason }
+  }
+}
+
+pub fn Dictionary.remove_sub_entry(edit self, index: u16, sub_index: u8) {
+  claim succeeds
+    == (is_open_to_change(old self, index)
+      and sub_index != 0
+      and sub_entry_at(old self, index, sub_index) is not none)
+  claim every at: u16, sub_at: u8 {
+    if succeeds and at == index and sub_at == sub_index {
+      sub_entry_at(self, at, sub_at) is none
+    } else {
+      sub_entry_at(self, at, sub_at) == sub_entry_at(old self, at, sub_at)
+    }
+  }
+
+  edit entry = @entries.get(index) else fail Refusal { index, sub_index, reason: :no_such_entry }
+  entry.remove(sub_index) catch reason { fail Refusal { index, sub_index, reason } }
 }
 
 // ## Terms for the claims

@@ -103,3 +103,28 @@ test "one refused write, wherever it comes, stops the whole batch" {
 
   expect drive == one_of_each()
 }
+
+test "adding and removing keep sub-entry zero, and renumber nothing" {
+  var drive = one_of_each()
+  drive.add_sub_entry(3, byte(9, 39))
+  expect drive.entries[3].sub_zero == 3
+  drive.remove_sub_entry(3, 1)
+  expect drive.entries[3] == entry(3, :read_write, [byte(2, 31), byte(9, 39)]).build()
+  drive.remove_sub_entry(4, 1)
+  expect drive.entries[4].sub_zero == 0
+}
+
+test "a constant or read-only entry gains and loses no sub-entry" {
+  var drive = one_of_each()
+  index = u16(each(1, 2))
+  expect drive.add_sub_entry(index, byte(2, 0)) fails Refusal { reason: :not_writable, .. }
+  expect drive.remove_sub_entry(index, 1) fails Refusal { reason: :not_writable, .. }
+  expect drive == one_of_each()
+}
+
+test "a full dictionary takes a sub-entry only once another is removed" {
+  var drive = imported(most_entries())
+  expect drive.add_sub_entry(7, byte(2, 0)) fails Refusal { reason: :dictionary_full, .. }
+  drive.remove_sub_entry(8, 1)
+  drive.add_sub_entry(7, byte(2, 0))
+}

@@ -71,6 +71,16 @@ pub fn Entry.insert(edit self, sub_index: u8, sub_entry: SubEntry) {
   @sub_zero += 1
 }
 
+// The others keep their sub-indexes, so this may leave a gap.
+pub fn Entry.remove(edit self, sub_index: u8) {
+  claim if (old self).is_valid() { @is_valid() }
+
+  if not @rights.is_writable { fail Reason.not_writable }
+  if sub_index == 0 { fail Reason.sub_index_zero }
+  if @sub_entries.value.swap_remove(sub_index) is none { fail Reason.no_such_sub_entry }
+  @sub_zero -= 1
+}
+
 pub fn Entry.write(edit self, sub_index: u8, value: Value) {
   claim if (old self).is_valid() { @is_valid() }
 

@@ -1,4 +1,5 @@
 // These tests run the real server beside an empty database, on a simulated network and clock.
+import json
 import keys { FakeKeys }
 import tasks
 import server/db { Schema }
@@ -275,5 +276,57 @@ test "a retry under the same key doesn't undo a later write" {
     expect push(client("bo"), device, [(8192, 1, "2")]).status() == 204
     expect push(ann, device, [(8192, 1, "1")]).status() == 204
     expect value_at(device, "8192/1") == "2"
+  })
+}
+
+fn add_byte(by: TestClient, entry: Str, sub_index: Int, value: Int = 9) -> Reply {
+  body = json.object()
+    .put("sub_index", sub_index)
+    .put("name", "Step")
+    .put("type", "uint8")
+    .put("value", value)
+  by.post(entry, body.finish())
+}
+
+test "sub-entry zero follows what's added and removed" {
+  with_server(() => {
+    device = import_drive()
+    expect add_byte(engineer(), "{device}/entries/0x2000", 255).status() == 204
+    expect value_at(device, "0x2000/0") == "5" and value_at(device, "0x2000/255") == "9"
+    expect engineer().delete("{device}/entries/0x2000/1").status() == 204
+    expect value_at(device, "0x2000/0") == "4" and value_at(device, "0x2000/2") == "-5"
+    expect tool().get("{device}/entries/0x2000/1").status() == 404
+  })
+}
+
+test "a refused addition or removal changes nothing" {
+  with_server(() => {
+    (ann, device) = (engineer(), import_drive())
+    (ramp, before) = ("{device}/entries/0x2000", stored_entries())
+    expect refusal(add_byte(ann, ramp, 0)) == "422 sub_index_zero"
+    expect refusal(add_byte(ann, ramp, 1)) == "409 sub_index_taken"
+    expect refusal(add_byte(ann, ramp, 4, value: 256)) == "422 does_not_fit"
+    expect refusal(add_byte(ann, "{device}/entries/0x1000", 2)) == "409 not_writable"
+    expect refusal(add_byte(ann, "{device}/entries/0x2001", 1)) == "404 no_such_entry"
+    expect refusal(ann.delete("{ramp}/0")) == "422 sub_index_zero"
+    expect refusal(ann.delete("{ramp}/4")) == "404 no_such_sub_entry"
+    expect refusal(ann.delete("{device}/entries/0x1018/4")) == "409 not_writable"
+    expect add_byte(tool(), ramp, 4).status() == 403 and tool().delete("{ramp}/1").status() == 403
+    expect stored_entries() == before
+  })
+}
+
+test "sub-entry zero is right after engineers add and remove at once" {
+  with_server(() => {
+    device = import_drive()
+    ramp = "{device}/entries/0x2000"
+    statuses = tasks.map_index(6, i => match i {
+      0 | 1 => client(["ann", "bo"][i]).delete("{ramp}/1").status()
+      2 | 3 => add_byte(engineer(), ramp, 10).status()
+      else => add_byte(client("bo"), ramp, 10 + i).status()
+    })
+
+    expect statuses.sorted() == [204, 204, 204, 204, 404, 409]
+    expect value_at(device, "0x2000/0") == "6" and tool().get(ramp).int_at("sub_entries.size") == 7
   })
 }

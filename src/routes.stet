@@ -6,7 +6,7 @@ import server/http { Created }
 import server/owned
 import server/verbs { Verbs }
 import ./access { Engineer, EngineerOrTool }
-import ./dictionaries { Dictionary, NewDevice, Refusal, Write }
+import ./dictionaries { Dictionary, NewDevice, NewSubEntry, Refusal, Write }
 import ./entries { Entry, Reading, Reason, Rights }
 import ./storage { ListedDevice }
 import ./values { Value }
@@ -21,6 +21,8 @@ pub fn add_routes(edit router: http.Router<Text>) {
   router.read("GET /devices/:id/entries/:index", read_entry)
   router.read("GET /devices/:id/entries/:index/:sub_index", read_sub_entry)
   router.change("PUT /devices/:id/entries/:index/:sub_index", write_one)
+  router.change("POST /devices/:id/entries/:index", add_sub_entry)
+  router.change("DELETE /devices/:id/entries/:index/:sub_index", remove_sub_entry)
 }
 
 // An index in a path. Devices' manuals give them in hex, so 0x2000 is taken as well as 8192.
@@ -104,6 +106,14 @@ data NewValue is Json { value: Value }
 fn write_one(_: Engineer, edit tx: Tx, id: Int, index: PathIndex, sub_index: u8, new: NewValue) {
   write = Write { index: index.number, sub_index, value: new.value }
   edit_device(edit tx, id, dictionary => dictionary.write_all([write]))
+}
+
+fn add_sub_entry(_: Engineer, edit tx: Tx, id: Int, index: PathIndex, new: NewSubEntry) {
+  edit_device(edit tx, id, dictionary => dictionary.add_sub_entry(index.number, new))
+}
+
+fn remove_sub_entry(_: Engineer, edit tx: Tx, id: Int, index: PathIndex, sub_index: u8) {
+  edit_device(edit tx, id, dictionary => dictionary.remove_sub_entry(index.number, sub_index))
 }
 
 // ## Refusals
