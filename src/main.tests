@@ -1,4 +1,5 @@
 // These tests run the real server beside an empty database, on a simulated network and clock.
+import csv
 import json
 import keys { FakeKeys }
 import tasks
@@ -328,5 +329,32 @@ test "sub-entry zero is right after engineers add and remove at once" {
 
     expect statuses.sorted() == [204, 204, 204, 204, 404, 409]
     expect value_at(device, "0x2000/0") == "6" and tool().get(ramp).int_at("sub_entries.size") == 7
+  })
+}
+
+test "the review sheet has every sub-entry in order, as it is now, and no write-only value" {
+  with_server(() => {
+    (_, device) = (import_drive("Spare"), import_drive())
+    expect push(engineer(), device, [(8192, 1, "900")]).status() == 204
+    sheet = engineer().get("{device}/sheet.csv")
+    expect sheet.header("content-type") == "text/csv; charset=utf-8"
+    expect sheet.header("content-disposition").contains("device-2.csv")
+    expect csv.rows(sheet.body, ',').map(cells => cells.join("|")) == [
+      "Index|Entry|Rights|Sub-index|Sub-entry|Type|Value",
+      "0x1000|Device type|constant|0|Number of sub-entries|uint8|1",
+      "0x1000|Device type|constant|1|Profile|uint32|402",
+      "0x1018|Identity|read_only|0|Number of sub-entries|uint8|1",
+      "0x1018|Identity|read_only|4|Serial|uint64|'18446744073709551615",
+      "0x2000|Ramp|read_write|0|Number of sub-entries|uint8|4",
+      "0x2000|Ramp|read_write|1|Speed|uint16|900",
+      "0x2000|Ramp|read_write|2|Trim|int8|-5",
+      "0x2000|Ramp|read_write|3|Enabled|boolean|true",
+      "0x2000|Ramp|read_write|5|Label|string|Förderband",
+      "0x3000|Unlock|write_only|0|Number of sub-entries|uint8|1",
+      "0x3000|Unlock|write_only|1|Password|string|",
+    ]
+
+    expect refusal(engineer().get("/devices/99/sheet.csv")) == "404 no_such_device"
+    expect tool().get("{device}/sheet.csv").status() == 403
   })
 }

@@ -4,10 +4,12 @@ import json { Json }
 import server/db { Page, Tx }
 import server/http { Created }
 import server/owned
+import server/sheets
 import server/verbs { Verbs }
 import ./access { Engineer, EngineerOrTool }
 import ./dictionaries { Dictionary, NewDevice, NewSubEntry, Refusal, Write }
 import ./entries { Entry, Reading, Reason, Rights }
+import ./review_sheet
 import ./storage { ListedDevice }
 import ./values { Value }
 
@@ -20,6 +22,7 @@ pub fn add_routes(edit router: http.Router<Text>) {
 
   router.read("GET /devices/:id/entries/:index", read_entry)
   router.read("GET /devices/:id/entries/:index/:sub_index", read_sub_entry)
+  router.read("GET /devices/:id/sheet.csv", download_sheet)
   router.change("PUT /devices/:id/entries/:index/:sub_index", write_one)
   router.change("POST /devices/:id/entries/:index", add_sub_entry)
   router.change("DELETE /devices/:id/entries/:index/:sub_index", remove_sub_entry)
@@ -84,11 +87,18 @@ fn read_sub_entry(_: EngineerOrTool, id: Int, index: PathIndex, sub_index: u8) -
   reading
 }
 
+fn download_sheet(_: Engineer, id: Int) -> http.Response {
+  if not storage.has_device(id) { fail no_such_device() }
+  var sheet = review_sheet.start()
+  storage.each_entry(id, (index, entry) => review_sheet.add_entry(edit sheet, index, entry))
+  sheets.download("device-{id}.csv", sheet)
+}
+
 // ## Changing
 
 fn edit_device(edit tx: Tx, id: Int, change: pure fn(edit Dictionary) fails Refusal) {
   storage.update(edit tx, id, dictionary => {
-    if dictionary.device is none { fail error.not_found("there's no such device") }
+    if dictionary.device is none { fail no_such_device() }
     change(edit dictionary)
   }) catch Refusal(refusal) {
     fail refused(refusal)
@@ -117,6 +127,10 @@ fn remove_sub_entry(_: Engineer, edit tx: Tx, id: Int, index: PathIndex, sub_ind
 }
 
 // ## Refusals
+
+fn no_such_device() -> error.Error {
+  error.new(404, "there's no such device", code: "no_such_device")
+}
 
 table explain(reason: Reason) -> (u16, Literal) {
   :no_such_entry     => (404, "there's no such entry")

@@ -82,3 +82,20 @@ pub fn list_devices(wanted: db.PageRequest) -> db.Page<ListedDevice> {
 pub fn find_entry(device_id: Int, index: u16) -> Entry? {
   db.one<Entry>("select * from entry where device_id = {device_id} and index = {index}")
 }
+
+pub fn has_device(device_id: Int) -> Bool {
+  db.one<Int>("select id from device where id = {device_id}") is not none
+}
+
+data IndexedEntry is Row { index: u16, entry: Entry }
+
+// Visits a device's entries in order of index. They're from one moment, so no batch is seen in
+// part.
+pub fn each_entry(device_id: Int, visit: fn(u16, Entry)) {
+  db.each_batch(
+    "select * from entry where device_id = {device_id} order by index",
+    (rows: List<IndexedEntry>) => {
+      for row in rows { visit(row.index, row.entry) }
+    },
+  )
+}
