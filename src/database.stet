@@ -1,6 +1,7 @@
 // The tables.
 import server/db
 import server/db_group
+import server/db_rules
 import server/idempotency_sql
 
 pub type Migrations {}
@@ -28,6 +29,22 @@ pub Migrations is db.Schema {
           sub_entries jsonb not null,
           primary key (device_id, index))
         """,
+    ),
+
+    // The proofs only cover this program, so these stop a slip in psql or in another program.
+    db.step(
+      "sub_zero_is_count",
+      "alter table entry add constraint sub_zero_is_count check (sub_zero = jsonb_array_length(sub_entries))",
+    ),
+    db_rules.on_update(
+      "fixed_entry_is_unchanged",
+      "entry",
+      "old.rights in ('read_write', 'write_only')",
+    ),
+    db_rules.on_delete(
+      "fixed_entry_is_kept",
+      "entry",
+      "old.rights in ('read_write', 'write_only')",
     ),
   ]
 }

@@ -358,3 +358,25 @@ test "the review sheet has every sub-entry in order, as it is now, and no write-
     expect tool().get("{device}/sheet.csv").status() == 403
   })
 }
+
+test "the database itself refuses a wrong count, and a change to a constant or read-only entry" {
+  with_server(() => {
+    _ = import_drive()
+    before = stored_entries()
+    with db.Pool = db.new_pool(), db.Db = test_db.of_scene() {
+      expect db.transaction(
+        tx => tx.execute("update entry set sub_zero = 5 where index = 8192")
+      ) fails
+      for index in [4096, 4120] {
+        expect db.transaction(
+          tx => tx.execute("update entry set rights = 'read_write' where index = {index}")
+        ) fails
+        expect db.transaction(tx => tx.execute("delete from entry where index = {index}")) fails
+      }
+
+      expect stored_entries() == before
+      db.transaction(tx => tx.execute("update entry set name = 'Slope' where index = 8192"))
+      expect stored_entries() != before
+    }
+  })
+}
