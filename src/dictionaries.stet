@@ -6,7 +6,7 @@ import ./entries { Entry, Name, Reason, Rights, SubEntry }
 import ./values { Type, Value }
 
 // Every change loads the whole dictionary, so its size has a limit. Each sub-entry zero counts.
-const max_sub_entries = 50_000
+const max_sub_entries = 20_000
 
 pub data Device is Row { name: Name }
 

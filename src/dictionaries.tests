@@ -46,11 +46,11 @@ test "an import is refused for a repeat, a sub-entry zero or a value that doesn'
 
 // It has exactly as many sub-entries as a dictionary may.
 fn most_entries() -> List<NewEntry> {
-  List.filled_by(25_000, index => entry(u16(index), :read_write, [byte(1, 0)]))
+  List.filled_by(10_000, index => entry(u16(index), :read_write, [byte(1, 0)]))
 }
 
 test "an import may reach the limit on size, and not pass it" {
-  expect imported(most_entries()).entries.size == 25_000
+  expect imported(most_entries()).entries.size == 10_000
   expect imported(most_entries() + [entry(0xffff, :constant, [])]) fails Refusal {
     reason: :dictionary_full,
     ..,

@@ -15,17 +15,20 @@ import ./values { Value }
 
 pub fn add_routes(edit router: http.Router<Text>) {
   router.read("GET /devices", list_devices)
-  router.with(http.Options { max_body: 32_000_000, cpu: 5s }, large => {
-    large.change("POST /devices", import_device)
-    large.change("POST /devices/:id/writes", write_batch)
-  })
-
   router.read("GET /devices/:id/entries/:index", read_entry)
   router.read("GET /devices/:id/entries/:index/:sub_index", read_sub_entry)
-  router.read("GET /devices/:id/sheet.csv", download_sheet)
-  router.change("PUT /devices/:id/entries/:index/:sub_index", write_one)
-  router.change("POST /devices/:id/entries/:index", add_sub_entry)
-  router.change("DELETE /devices/:id/entries/:index/:sub_index", remove_sub_entry)
+
+  // These load a whole dictionary, even to change one value, so their limits suit the largest.
+  router.with(http.Options { cpu: 5s, memory: 1 << 30 }, whole => {
+    whole.read("GET /devices/:id/sheet.csv", download_sheet)
+    whole.change("PUT /devices/:id/entries/:index/:sub_index", write_one)
+    whole.change("POST /devices/:id/entries/:index", add_sub_entry)
+    whole.change("DELETE /devices/:id/entries/:index/:sub_index", remove_sub_entry)
+    whole.with(http.Options { max_body: 50_000_000 }, large => {
+      large.change("POST /devices", import_device)
+      large.change("POST /devices/:id/writes", write_batch)
+    })
+  })
 }
 
 // An index in a path. Devices' manuals give them in hex, so 0x2000 is taken as well as 8192.
