@@ -13,3 +13,18 @@
 4. My batch of writes is saved whole or not at all, and changes nothing that it doesn't name.
 5. Nobody is shown a write-only value.
 6. Only engineers change a dictionary.
+
+## Other rules
+- Rights belong to a whole entry. Sub-entries can be added to and removed from a read-write or write-only entry only. Entries themselves come from the import alone.
+- The service keeps sub-entry zero, so an import leaves it out, and nobody can write, add or remove it. It's a `uint8`, and can be read even in a write-only entry.
+- The other sub-indexes run from 1 to 255, and an entry may have none. Each needs a value when it's imported or added, even if it's write-only.
+- A write to a constant or read-only entry is refused even if it has the value that's already there.
+- A batch's refusal names its first bad write. An empty batch is accepted.
+- A value is never converted: `1.0`, `"1"` and `true` aren't integers, and `1` isn't a boolean. A fraction, an exponent, a null or an integer of more than 128 bits makes the body malformed.
+- 64-bit integers are exact JSON numbers, so a client has to read them without rounding to a float.
+- A string has up to 255 bytes of UTF-8, and a name 1 to 100 characters. Neither may have a NUL.
+- No two devices have exactly the same name.
+- A dictionary has at most 20,000 sub-entries, counting each sub-entry zero. The body of an import or a batch may be 50 MB.
+- Reading an entry of a device that doesn't exist gets `no_such_entry`.
+- The sheet is in order of index and sub-index, and shows one moment. It puts a `'` before a cell that a spreadsheet could run as a formula or alter, such as a number of more than 11 characters.
+- Every engineer may change every device. A token that's listed for both an engineer and a tool counts as a tool's.
