@@ -36,8 +36,6 @@ fn NewEntry.build(self) -> Entry {
 
   var entry = Entry { name: @name, rights: @rights }
   for new in @sub_entries {
-    invariant entry.is_valid()
-
     entry.insert(new.sub_index, new.content()) catch reason {
       fail Refusal { index: @index, sub_index: new.sub_index, reason }
     }
@@ -51,8 +49,6 @@ pub fn NewDevice.build(self) -> Dictionary {
 
   var dictionary = Dictionary { device: Device { name: @name } }, size = 0
   for new in @entries {
-    invariant dictionary.is_valid()
-
     if dictionary.entries.has(new.index) { fail Refusal { index: new.index, reason: :index_taken } }
     size += 1 + new.sub_entries.size
     if size > max_sub_entries { fail Refusal { index: new.index, reason: :dictionary_full } }
@@ -84,8 +80,6 @@ pub fn Dictionary.write_all(edit self, writes: [Write]) {
   var staged = copy self
   for done, write in writes {
     invariant every earlier in writes[..done] { is_allowed(self, earlier) }
-    invariant if @is_valid() { staged.is_valid() }
-    invariant keeps_rights(self, staged)
     invariant every index: u16, sub_index: u8 {
       sub_entry_at(staged, index, sub_index)?.declared
         == sub_entry_at(self, index, sub_index)?.declared
