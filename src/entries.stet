@@ -112,6 +112,11 @@ pub fn Entry.read(self, sub_index: u8) -> Reading? {
     }
   }
 
+  claim if sub_index != 0 and result is some(reading) {
+    reading.name == @sub_entries.value[sub_index].name
+      and reading.declared == @sub_entries.value[sub_index].declared
+  }
+
   if sub_index == 0 {
     return Reading {
       sub_index,
@@ -133,6 +138,20 @@ pub fn Entry.read(self, sub_index: u8) -> Reading? {
 // Reads sub-entry zero and then the others, in order.
 pub fn Entry.read_all(self) -> List<Reading> {
   claim every reading in result { @read(reading.sub_index) == reading }
+  claim every sub_index, _ in @sub_entries.value {
+    any reading in result { reading.sub_index == sub_index }
+  }
+
+  // They're in order, and none is repeated.
+  claim if @has_true_count() {
+    every at in 1..result.size { result[at - 1].sub_index < result[at].sub_index }
+  }
+
+  // The list agrees with itself: it starts with sub-entry zero, which counts the rest of it.
+  claim result.size > 0 and result[0].sub_index == 0
+  claim if @has_true_count() {
+    result[0].value is some(:integer(count)) and count == result.size - 1
+  }
 
   sub_indexes: List<u8> = [0] + @sub_entries.value.keys().sorted()
   sub_indexes.map(sub_index => @read(sub_index) else panic("each of these is present"))
