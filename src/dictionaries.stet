@@ -32,7 +32,8 @@ fn NewSubEntry.content(self) -> SubEntry {
 }
 
 fn NewEntry.build(self) -> Entry {
-  claim if succeeds { result.is_valid() }
+  claim succeeds == is_sound(self)
+  claim if succeeds { result.is_valid() and is_as_sent(result, self) }
 
   var entry = Entry { name: @name, rights: @rights }
   for new in @sub_entries {
@@ -45,10 +46,33 @@ fn NewEntry.build(self) -> Entry {
 }
 
 pub fn NewDevice.build(self) -> Dictionary {
+  claim succeeds
+    == (@entries.all_distinct(sent => sent.index)
+      and @entries.sum(sent => 1 + sent.sub_entries.size) <= 20_000
+      and every sent in @entries { is_sound(sent) })
   claim if succeeds { result.is_valid() }
 
+  // The dictionary has all that was sent, unaltered, and nothing else.
+  claim if succeeds { result.device?.name == @name }
+  claim every sent in @entries {
+    if succeeds {
+      result.entries.get(sent.index) is some(entry) and is_as_sent(entry, sent)
+    }
+  }
+
+  claim if succeeds {
+    every index, _ in result.entries {
+      any sent in @entries { sent.index == index }
+    }
+  }
+
   var dictionary = Dictionary { device: Device { name: @name } }, size = 0
-  for new in @entries {
+  for done, new in @entries {
+    invariant @entries[..done].all_distinct(sent => sent.index)
+    invariant every index, _ in dictionary.entries {
+      any earlier in 0..done { @entries[earlier].index == index }
+    }
+
     if dictionary.entries.has(new.index) { fail Refusal { index: new.index, reason: :index_taken } }
     size += 1 + new.sub_entries.size
     if size > max_sub_entries { fail Refusal { index: new.index, reason: :dictionary_full } }
@@ -157,6 +181,24 @@ pub fn Dictionary.remove_sub_entry(edit self, index: u16, sub_index: u8) {
 
 // ## Terms for the claims
 // These are written apart from the code, so that a mistake in one isn't also in the other.
+
+spec fn is_sound(sent: NewEntry) -> Bool {
+  sent.sub_entries.all_distinct(new => new.sub_index) and every new in sent.sub_entries {
+    new.sub_index != 0 and values.device_can_hold(new.declared, new.value)
+  }
+}
+
+spec fn is_as_sent(entry: Entry, sent: NewEntry) -> Bool {
+  entry.name == sent.name
+    and entry.rights == sent.rights
+    and every new in sent.sub_entries {
+      entry.sub_entries.value.get(new.sub_index)
+        == SubEntry { name: new.name, declared: new.declared, value: new.value }
+    }
+    and every sub_index, _ in entry.sub_entries.value {
+      any new in sent.sub_entries { new.sub_index == sub_index }
+    }
+}
 
 spec fn sub_entry_at(dictionary: Dictionary, index: u16, sub_index: u8) -> SubEntry? {
   entry = try dictionary.entries.get(index)
