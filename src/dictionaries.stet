@@ -141,6 +141,17 @@ fn Dictionary.write(edit self, write: Write) {
 // ## Adding and removing sub-entries
 
 pub fn Dictionary.add_sub_entry(edit self, index: u16, new: NewSubEntry) {
+  claim if (old self).is_valid() {
+    succeeds
+      == (is_open_to_change(old self, index)
+        and new.sub_index != 0
+        and sub_entry_at(old self, index, new.sub_index) is none
+        and values.device_can_hold(new.declared, new.value)
+        and sub_entry_count(old self) < 20_000)
+  }
+
+  claim if (old self).is_valid() and succeeds { sub_entry_count(self) <= 20_000 }
+  claim if fails { identical(self, old self) }
   claim every at: u16, sub_index: u8 {
     if succeeds and at == index and sub_index == new.sub_index {
       sub_entry_at(old self, at, sub_index) is none
@@ -203,6 +214,11 @@ spec fn is_as_sent(entry: Entry, sent: NewEntry) -> Bool {
 spec fn sub_entry_at(dictionary: Dictionary, index: u16, sub_index: u8) -> SubEntry? {
   entry = try dictionary.entries.get(index)
   entry.sub_entries.value.get(sub_index)
+}
+
+// It goes by the sub-entries that are there, and adds one for each sub-entry zero.
+spec fn sub_entry_count(dictionary: Dictionary) -> Int {
+  dictionary.entries.values().sum(entry => 1 + entry.sub_entries.value.size)
 }
 
 spec fn is_open_to_change(dictionary: Dictionary, index: u16) -> Bool {
