@@ -92,6 +92,14 @@ pub fn Dictionary.write_all(edit self, writes: [Write]) {
   claim if fails { identical(self, old self) }
   claim if (old self).is_valid() { @is_valid() }
   claim keeps_rights(old self, self)
+  claim keeps_names(old self, self)
+
+  // No count changes, and nor does anything in an entry that the batch doesn't name.
+  claim every index: Int {
+    @entries.get(index)?.sub_zero == (old @entries).get(index)?.sub_zero
+      and (identical(@entries.get(index), (old @entries).get(index))
+        or any write in writes { write.index == index })
+  }
 
   // Each sub-entry holds the last value that was written to it, and keeps its name and type.
   claim every index: u16, sub_index: u8 {
@@ -124,6 +132,8 @@ fn Dictionary.write(edit self, write: Write) {
   claim succeeds == is_allowed(old self, write)
   claim if (old self).is_valid() { @is_valid() }
   claim keeps_rights(old self, self)
+  claim keeps_names(old self, self) and keeps_other_entries(old self, self, write.index)
+  claim @entries.get(write.index)?.sub_zero == (old @entries).get(write.index)?.sub_zero
   claim every index: u16, sub_index: u8 {
     if succeeds {
       sub_entry_at(self, index, sub_index)
@@ -152,6 +162,8 @@ pub fn Dictionary.add_sub_entry(edit self, index: u16, new: NewSubEntry) {
 
   claim if (old self).is_valid() and succeeds { sub_entry_count(self) <= 20_000 }
   claim if fails { identical(self, old self) }
+  claim keeps_rights(old self, self)
+  claim keeps_names(old self, self) and keeps_other_entries(old self, self, index)
   claim every at: u16, sub_index: u8 {
     if succeeds and at == index and sub_index == new.sub_index {
       sub_entry_at(old self, at, sub_index) is none
@@ -178,6 +190,9 @@ pub fn Dictionary.remove_sub_entry(edit self, index: u16, sub_index: u8) {
     == (is_open_to_change(old self, index)
       and sub_index != 0
       and sub_entry_at(old self, index, sub_index) is not none)
+  claim if fails { identical(self, old self) }
+  claim keeps_rights(old self, self)
+  claim keeps_names(old self, self) and keeps_other_entries(old self, self, index)
   claim every at: u16, sub_at: u8 {
     if succeeds and at == index and sub_at == sub_index {
       sub_entry_at(self, at, sub_at) is none
@@ -237,6 +252,18 @@ spec fn keeps_rights(before: Dictionary, after: Dictionary) -> Bool {
     after.entries.get(index)?.rights == before.entries.get(index)?.rights
       and (before.entries.get(index)?.rights is not some(:constant | :read_only)
         or identical(after.entries.get(index), before.entries.get(index)))
+  }
+}
+
+spec fn keeps_names(before: Dictionary, after: Dictionary) -> Bool {
+  after.device == before.device and every index: Int {
+    after.entries.get(index)?.name == before.entries.get(index)?.name
+  }
+}
+
+spec fn keeps_other_entries(before: Dictionary, after: Dictionary, changed: u16) -> Bool {
+  every index: Int {
+    index == changed or identical(after.entries.get(index), before.entries.get(index))
   }
 }
 

@@ -36,6 +36,13 @@ fn keep_rules(
     }
   }
 
+  // Once a device is imported, it gains no entry, and it and its entries keep their names.
+  claim if succeeds and (old dictionary).device is not none {
+    dictionary.device == (old dictionary).device and every index: Int {
+      dictionary.entries.get(index)?.name == (old dictionary).entries.get(index)?.name
+    }
+  }
+
   change(edit dictionary)
 }
 
@@ -65,7 +72,10 @@ pub fn import_device(edit tx: Tx, new: NewDevice) -> Int {
 
   device_id = db_group.next_id(edit tx, "device (id)")
   update(edit tx, device_id, dictionary => {
-    if not dictionary.entries.is_empty() { panic("a new id has no entries yet") }
+    if dictionary.device is not none or not dictionary.entries.is_empty() {
+      panic("a new id has no rows yet")
+    }
+
     dictionary = new.build()
   })
 
