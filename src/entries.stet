@@ -156,3 +156,13 @@ pub fn Entry.read_all(self) -> List<Reading> {
   sub_indexes: List<u8> = [0] + @sub_entries.value.keys().sorted()
   sub_indexes.map(sub_index => @read(sub_index) else panic("each of these is present"))
 }
+
+// What a caller may see of an entry.
+pub data Listing is Json { index: u16, name: Text, rights: Rights, sub_entries: List<Reading> }
+
+pub fn Entry.listing(self, index: u16) -> Listing {
+  claim result.index == index and result.name == @name and result.rights == @rights
+  claim result.sub_entries == @read_all()
+
+  Listing { index, name: @name, rights: @rights, sub_entries: @read_all() }
+}

@@ -15,6 +15,17 @@ import ./storage
 // Nothing else writes to the database, so nothing gets around the rules that it keeps.
 claim never uses Db.write except [storage.update]
 
+// Nothing else reads it. These keep write-only values to themselves, so check that of any new one.
+claim never uses Db.read except [
+  storage.update,
+  storage.import_device,
+  storage.list_devices,
+  storage.has_device,
+  storage.read_entry,
+  storage.read_sub_entry,
+  storage.each_entry,
+]
+
 fn main() {
   system.private_file_modes()
   host = settings.host("HOST") else "127.0.0.1"

@@ -1,6 +1,6 @@
 // The sheet that engineers review before a line restarts. It has a row for each sub-entry.
 import csv
-import ./entries { Entry }
+import ./entries { Listing }
 import ./values { Value }
 
 // Returns a sheet that has only its headings. The last column's format is chosen for each value.
@@ -10,9 +10,9 @@ pub fn start() -> csv.Writer {
   sheet
 }
 
-pub fn add_entry(edit sheet: csv.Writer, index: u16, entry: Entry) {
-  hex_index = "0x{Int(index).hex(4).upper_ascii()}"
-  for reading in entry.read_all() {
+pub fn add_entry(edit sheet: csv.Writer, entry: Listing) {
+  hex_index = "0x{Int(entry.index).hex(4).upper_ascii()}"
+  for reading in entry.sub_entries {
     (value, format) = value_cell(reading.value)
     cells: List<Text> = [
       hex_index,

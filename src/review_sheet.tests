@@ -1,11 +1,11 @@
-import ./entries { SubEntry }
+import ./entries { Entry, SubEntry }
 import ./values { Type }
 
 // Returns the row of a sub-entry that has this name and value.
 fn row_for(name: Str, declared: Type, value: Value) -> List<Text> {
   var entry = Entry { name, rights: :read_write }, sheet = start()
   entry.insert(1, SubEntry { name, declared, value })
-  add_entry(edit sheet, 0xab, entry)
+  add_entry(edit sheet, entry.listing(0xab))
   csv.rows(sheet.take_text(), ',')[2]
 }
 

@@ -8,7 +8,7 @@ import server/sheets
 import server/verbs { Verbs }
 import ./access { Engineer, EngineerOrTool }
 import ./dictionaries { Dictionary, NewDevice, NewSubEntry, Refusal, Write }
-import ./entries { Entry, Reading, Reason, Rights }
+import ./entries { Listing, Reading, Reason }
 import ./review_sheet
 import ./storage { ListedDevice }
 import ./values { Value }
@@ -63,25 +63,14 @@ fn import_device(_: Engineer, edit tx: Tx, new: NewDevice) -> Created<Imported> 
 
 // ## Reading
 
-fn found_entry(id: Int, index: u16) -> Entry {
-  storage.find_entry(id, index) else fail refused(Refusal { index, reason: :no_such_entry })
-}
-
-data EntryReply is Json { index: u16, name: Text, rights: Rights, sub_entries: List<Reading> }
-
-fn read_entry(_: EngineerOrTool, id: Int, index: PathIndex) -> EntryReply {
-  entry = found_entry(id, index.number)
-  EntryReply {
-    index: index.number,
-    name: entry.name,
-    rights: entry.rights,
-    sub_entries: entry.read_all(),
-  }
+fn read_entry(_: EngineerOrTool, id: Int, index: PathIndex) -> Listing {
+  storage.read_entry(id, index.number) catch Refusal(refusal) { fail refused(refusal) }
 }
 
 fn read_sub_entry(_: EngineerOrTool, id: Int, index: PathIndex, sub_index: u8) -> Reading {
-  reading = found_entry(id, index.number).read(sub_index)
-    else fail refused(Refusal { index: index.number, sub_index, reason: :no_such_sub_entry })
+  reading = storage.read_sub_entry(id, index.number, sub_index) catch Refusal(refusal) {
+    fail refused(refusal)
+  }
 
   if reading.value is none {
     fail refused(Refusal { index: index.number, sub_index, reason: :write_only })
@@ -93,7 +82,7 @@ fn read_sub_entry(_: EngineerOrTool, id: Int, index: PathIndex, sub_index: u8) -
 fn download_sheet(_: Engineer, id: Int) -> http.Response {
   if not storage.has_device(id) { fail no_such_device() }
   var sheet = review_sheet.start()
-  storage.each_entry(id, (index, entry) => review_sheet.add_entry(edit sheet, index, entry))
+  storage.each_entry(id, entry => review_sheet.add_entry(edit sheet, entry))
   sheets.download("device-{id}.csv", sheet)
 }
 

@@ -1,11 +1,12 @@
 // Loads and saves dictionaries. Every write goes through `update`, so its rules cover every route.
+// No read returns an Entry, only what may be shown of one, so no reply can use a write-only value.
 import error
 import json { Json }
 import sql { Row }
 import server/db { Tx }
 import server/db_group
 import ./dictionaries { Dictionary, NewDevice, Refusal }
-import ./entries { Entry }
+import ./entries { Entry, Listing, Reading }
 
 fn declare_tables(edit dictionary: Dictionary, edit tables: db_group.Tables) {
   tables.row("device (id)", edit dictionary.device)
@@ -89,8 +90,18 @@ pub fn list_devices(wanted: db.PageRequest) -> db.Page<ListedDevice> {
   db.page<ListedDevice>(devices, "id", wanted)
 }
 
-pub fn find_entry(device_id: Int, index: u16) -> Entry? {
+fn find_entry(device_id: Int, index: u16) -> Entry {
   db.one<Entry>("select * from entry where device_id = {device_id} and index = {index}")
+    else fail Refusal { index, reason: :no_such_entry }
+}
+
+pub fn read_entry(device_id: Int, index: u16) -> Listing {
+  find_entry(device_id, index).listing(index)
+}
+
+pub fn read_sub_entry(device_id: Int, index: u16, sub_index: u8) -> Reading {
+  find_entry(device_id, index).read(sub_index)
+    else fail Refusal { index, sub_index, reason: :no_such_sub_entry }
 }
 
 pub fn has_device(device_id: Int) -> Bool {
@@ -101,11 +112,11 @@ data IndexedEntry is Row { index: u16, entry: Entry }
 
 // Visits a device's entries in order of index. They're from one moment, so no batch is seen in
 // part.
-pub fn each_entry(device_id: Int, visit: fn(u16, Entry)) {
+pub fn each_entry(device_id: Int, visit: fn(Listing)) {
   db.each_batch(
     "select * from entry where device_id = {device_id} order by index",
     (rows: List<IndexedEntry>) => {
-      for row in rows { visit(row.index, row.entry) }
+      for row in rows { visit(row.entry.listing(row.index)) }
     },
   )
 }
