@@ -89,6 +89,11 @@ pub data Write is Json { index: u16, sub_index: u8, value: Value }
 // Makes all of the writes, in order, or fails for the first that's refused and makes none.
 pub fn Dictionary.write_all(edit self, writes: [Write]) {
   claim succeeds == every write in writes { is_allowed(old self, write) }
+  claim if fails refusal {
+    writes.first_where(write => not is_allowed(old self, write)) is some(bad)
+      and refusal == refusal_of(old self, bad)
+  }
+
   claim if fails { identical(self, old self) }
   claim if (old self).is_valid() { @is_valid() }
   claim keeps_rights(old self, self)
@@ -130,6 +135,7 @@ pub fn Dictionary.write_all(edit self, writes: [Write]) {
 
 fn Dictionary.write(edit self, write: Write) {
   claim succeeds == is_allowed(old self, write)
+  claim if fails refusal { refusal == refusal_of(old self, write) }
   claim if (old self).is_valid() { @is_valid() }
   claim keeps_rights(old self, self)
   claim keeps_names(old self, self) and keeps_other_entries(old self, self, write.index)
@@ -245,6 +251,23 @@ spec fn is_allowed(dictionary: Dictionary, write: Write) -> Bool {
     and write.sub_index != 0
     and sub_entry_at(dictionary, write.index, write.sub_index) is some(target)
     and values.device_can_hold(target.declared, write.value)
+}
+
+// What a write that isn't allowed is told.
+spec fn refusal_of(dictionary: Dictionary, write: Write) -> Refusal {
+  reason: Reason = if not dictionary.entries.has(write.index) {
+    :no_such_entry
+  } else if not is_open_to_change(dictionary, write.index) {
+    :not_writable
+  } else if write.sub_index == 0 {
+    :sub_index_zero
+  } else if sub_entry_at(dictionary, write.index, write.sub_index) is none {
+    :no_such_sub_entry
+  } else {
+    :does_not_fit
+  }
+
+  Refusal { index: write.index, sub_index: write.sub_index, reason }
 }
 
 spec fn keeps_rights(before: Dictionary, after: Dictionary) -> Bool {
