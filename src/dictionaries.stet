@@ -1,4 +1,6 @@
 // A device's whole dictionary, as one value.
+part privacy
+
 import json { Json }
 import maps
 import sql { Row }
@@ -98,6 +100,7 @@ pub fn Dictionary.write_all(edit self, writes: [Write]) {
   claim if (old self).is_valid() { @is_valid() }
   claim keeps_rights(old self, self)
   claim keeps_names(old self, self)
+  claim @entries.keys() == (old @entries).keys()
 
   // No count changes, and nor does anything in an entry that the batch doesn't name.
   claim every index: Int {

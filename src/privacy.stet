@@ -1,0 +1,108 @@
+// Proves that nothing a caller is told depends on a write-only value, by doing the same to two
+// dictionaries that differ only in those values. They read the same, a change is refused in the
+// same way, and they still differ only in those values afterward. Nothing calls this code.
+part of dictionaries
+
+// These don't ask `Rights.is_readable`, or a mistake there would change the rule with the code.
+spec fn entries_are_alike(a: Entry, b: Entry) -> Bool {
+  a.name == b.name and a.rights == b.rights and a.sub_zero == b.sub_zero and every sub_index: u8 {
+    sub_entries_are_alike(
+      a.sub_entries.value.get(sub_index),
+      b.sub_entries.value.get(sub_index),
+      is_secret: a.rights == :write_only,
+    )
+  }
+}
+
+spec fn sub_entries_are_alike(a: SubEntry?, b: SubEntry?, is_secret: Bool) -> Bool {
+  if is_secret { a?.name == b?.name and a?.declared == b?.declared } else { a == b }
+}
+
+spec fn are_alike(a: Dictionary, b: Dictionary) -> Bool {
+  a.device == b.device
+    and a.entries.keys() == b.entries.keys()
+    and every index, entry in a.entries {
+      b.entries.get(index) is some(other) and entries_are_alike(entry, other)
+    }
+}
+
+// These two are all that storage gives a handler of an entry, for a reply or for the sheet.
+pub proof fn reads_agree(a: Entry, b: Entry, index: u16, sub_index: u8) {
+  require entries_are_alike(a, b)
+
+  claim a.read(sub_index) == b.read(sub_index)
+  claim a.listing(index) == b.listing(index)
+
+  same_members_sorted(
+    a.sub_entries.value.keys().sorted(),
+    b.sub_entries.value.keys().sorted(),
+    (x, y) => x < y,
+  )
+}
+
+// There's one of these for each change that a route can make to an imported device.
+
+pub fn batches_agree(edit a: Dictionary, edit b: Dictionary, writes: [Write]) -> Bool
+    fails nothing {
+  proved require are_alike(a, b)
+  claim result
+  claim are_alike(a, b)
+
+  prove every write in writes {
+    is_allowed(a, write) == is_allowed(b, write) and refusal_of(a, write) == refusal_of(b, write)
+  }
+
+  prove writes.find_where(write => not is_allowed(a, write))
+    == writes.find_where(write => not is_allowed(b, write))
+  prove every index: u16, sub_index: u8 {
+    sub_entries_are_alike(
+      after_writes(sub_entry_at(a, index, sub_index), index, sub_index, writes),
+      after_writes(sub_entry_at(b, index, sub_index), index, sub_index, writes),
+      is_secret: a.entries.get(index)?.rights == Rights.write_only,
+    )
+  } by {
+    writes_keep_alike(
+      sub_entry_at(a, index, sub_index),
+      sub_entry_at(b, index, sub_index),
+      index,
+      sub_index,
+      writes,
+    )
+  }
+
+  refusal_from(() => a.write_all(writes)) == refusal_from(() => b.write_all(writes))
+}
+
+proof fn writes_keep_alike(a: SubEntry?, b: SubEntry?, index: u16, sub_index: u8, writes: [Write]) {
+  claim if sub_entries_are_alike(a, b, is_secret: true) {
+    sub_entries_are_alike(
+      after_writes(a, index, sub_index, writes),
+      after_writes(b, index, sub_index, writes),
+      is_secret: true,
+    )
+  }
+}
+
+pub fn additions_agree(edit a: Dictionary, edit b: Dictionary, index: u16, new: NewSubEntry) -> Bool
+    fails nothing {
+  proved require are_alike(a, b)
+  claim result
+  claim are_alike(a, b)
+
+  refusal_from(() => a.add_sub_entry(index, new)) == refusal_from(() => b.add_sub_entry(index, new))
+}
+
+pub fn removals_agree(edit a: Dictionary, edit b: Dictionary, index: u16, sub_index: u8) -> Bool
+    fails nothing {
+  proved require are_alike(a, b)
+  claim result
+  claim are_alike(a, b)
+
+  refusal_from(() => a.remove_sub_entry(index, sub_index))
+    == refusal_from(() => b.remove_sub_entry(index, sub_index))
+}
+
+fn refusal_from(change: fn() fails Refusal) -> Refusal? {
+  change() catch refusal { return refusal }
+  none
+}
