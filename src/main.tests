@@ -4,8 +4,9 @@ import json
 import keys { FakeKeys }
 import tasks
 import server/db { Schema }
-import server/scenarios { Reply, TestClient, anonymous, as_user, kill, start }
+import server/scenarios { Reply, TestClient, anonymous, as_user, checkpoint, kill, start }
 import server/test_db
+import server/two_worlds
 
 with scenarios
 
@@ -378,5 +379,91 @@ test "the database itself refuses a wrong count, and a change to a constant or r
       db.transaction(tx => tx.execute("update entry set name = 'Slope' where index = 8192"))
       expect stored_entries() != before
     }
+  })
+}
+
+const lock: Str = `
+  {"name": "Lock", "entries": [
+    {"index": 1, "name": "Lock", "rights": "write_only", "sub_entries": [
+      {"sub_index": 1, "name": "Lock", "type": "string", "value": "sesame"},
+      {"sub_index": 2, "name": "Lock", "type": "int64", "value": 0},
+      {"sub_index": 3, "name": "Lock", "type": "boolean", "value": false},
+      {"sub_index": 4, "name": "Lock", "type": "string", "value": "sesame"}]}]}
+  `
+
+// The library tries each word of the scene in each input of each route, so the device has few.
+test "no reply on any route depends on a write-only value" {
+  set_time_limit(10m)
+  other_lock = lock
+    .replace("sesame", "=1,é")
+    .replace(`"value": 0`, `"value": -9223372036854775808`)
+    .replace("false", "true")
+
+  two_worlds.run(with_server, worlds => {
+    (ann, bo) = (engineer().with_header("idempotency-key", "1"), client("bo"))
+    _ = worlds.secretly_either(
+      owner: ann,
+      outsiders: [bo, tool()],
+      () => ann.post("/devices", lock),
+      () => ann.post("/devices", other_lock),
+    )
+
+    // Only Ann can tell the worlds apart, since her retry is compared with what she sent herself.
+    _ = ann.post("/devices", lock)
+    expect refusal(bo.with_header("idempotency-key", "1").post("/devices", lock))
+      == "409 name_taken"
+
+    // Bo's guess is right in one world only. The other three secrets stay for the calls that
+    // follow.
+    entry = "/devices/1/entries/1"
+    expect bo.put("{entry}/4", `{"value": "sesame"}`).status() == 204
+    for sub_index in 1..=3 {
+      expect bo.put("{entry}/{sub_index}", `{"value": 9223372036854775808}`).status() == 422
+      expect add_byte(bo, entry, sub_index).status() == 409
+    }
+
+    expect add_byte(bo, entry, 5).status() == 204 and add_byte(tool(), entry, 5).status() == 403
+    expect bo.delete("{entry}/5").status() == 204
+    expect push(bo, "/devices/1", [(1, 1, `"sesame"`), (1, 2, "0"), (1, 0, "0")]).status() == 422
+    worlds.also_get([entry, "/devices/1/sheet.csv"] + List.filled_by(5, at => "{entry}/{at}"))
+  })
+}
+
+test "a write-only value goes to the database alone, even if it's refused or can't be read back" {
+  with_server(() => {
+    (ann, since) = (engineer(), checkpoint())
+    entry = "/devices/1/entries/1"
+    expect ann.post("/devices", lock).status() == 201
+    var refused: List<Reply> = [
+      ann.post("/devices", lock),
+      ann.post("/devices", lock.replace("Lock", "Gate").replace("string", "uint8")),
+      ann.put("{entry}/2", `{"value": "sesame"}`),
+      ann.put("{entry}/1", `{"value": ["sesame"]}`),
+      ann.put("{entry}/1", `{"value": "sesame}`),
+    ]
+
+    // Another program leaves a secret that doesn't fit its type, and then one that isn't a value.
+    with db.Pool = db.new_pool(), db.Db = test_db.of_scene() {
+      db.transaction(
+        tx => tx.execute(
+          "update entry set sub_entries = replace(sub_entries::text, 'string', 'uint8')::jsonb"
+        )
+      )
+      refused.push(ann.put("{entry}/2", `{"value": 1}`))
+      db.transaction(
+        tx => tx.execute(
+          "update entry set sub_entries = replace(sub_entries::text, '\"sesame\"', '[\"sesame\"]')::jsonb"
+        )
+      )
+      refused.append([
+        ann.put("{entry}/2", `{"value": 1}`),
+        ann.get(entry),
+        ann.get("/devices/1/sheet.csv"),
+      ])
+    }
+
+    expect refused.map(reply => reply.status()) == [409, 422, 422, 400, 400, 500, 500, 500, 500]
+    expect not refused.any(reply => reply.contains("sesame"))
+    expect since.places_reached("sesame") == [:peer("sql")]
   })
 }
