@@ -57,6 +57,8 @@ These are proved of the code that changes or reads a dictionary once it's loaded
 - Adding or removing a sub-entry leaves the others as they were, apart from the count.
 - Reading a sub-entry gives its value, unless its entry is write-only, and then it gives none. Reading sub-entry zero gives the count.
 
-The compiler checks that the service writes dictionaries only through the function that has the first two rules. Postgres also refuses a wrong count, or a change to a constant or read-only entry, from any program.
+The compiler checks that the service writes dictionaries only through the function that has the first two rules.
+
+Postgres checks two things on each write, from any program that leaves its constraints and triggers on. An entry's stored sub-indexes are all different and from 1 to 255, and its sub-entry zero is their count. A constant or read-only entry is never updated or deleted. It doesn't check that a value fits, or stop another program from adding an entry.
 
 These are only tested: that an import keeps what was sent; that a fair addition is accepted; saving and loading, including crashes and changes at the same time; sign-in and roles; the limit on size; and the JSON and the sheet, including that they show no write-only value.

@@ -46,5 +46,27 @@ pub Migrations is db.Schema {
       "entry",
       "old.rights in ('read_write', 'write_only')",
     ),
+
+    // The stored list has a pair of a sub-index and a sub-entry for each item. sub_zero_is_count
+    // goes by its length, which is only the count if the sub-indexes differ and are from 1 to 255.
+    db.step(
+      "create_count_sub_indexes",
+      """
+        create function count_sub_indexes(sub_entries jsonb) returns bigint
+        language sql immutable parallel safe
+        return (
+          select count(distinct pair ->> 0) from jsonb_array_elements(sub_entries) pair
+          where jsonb_typeof(pair -> 1) = 'object'
+            and (pair -> 0)::text ~ '^[1-9][0-9]*$' and pair -> 0 <= '255'::jsonb)
+        """,
+    ).ignorable(),
+    db.step(
+      "sub_indexes_are_counted",
+      "alter table entry add constraint sub_indexes_are_counted check (sub_zero = count_sub_indexes(sub_entries)) not valid",
+    ).ignorable(),
+    db.step(
+      "validate_sub_indexes_are_counted",
+      "alter table entry validate constraint sub_indexes_are_counted",
+    ).ignorable(),
   ]
 }

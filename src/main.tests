@@ -2,9 +2,12 @@
 import csv
 import json
 import keys { FakeKeys }
+import sql
 import tasks
 import server/db { Schema }
-import server/scenarios { Reply, TestClient, anonymous, as_user, checkpoint, kill, start }
+import server/scenarios {
+  Reply, TestClient, anonymous, as_user, becomes_true, checkpoint, kill, start, start_command,
+}
 import server/test_db
 import server/two_worlds
 
@@ -13,16 +16,13 @@ with scenarios
 // The test database accepts any client, so its password is empty.
 with Keys, KeyChecks = FakeKeys.with_keys([("DATABASE_URL", "".bytes)])
 
+const token_settings: [Str] = [
+  "ENGINEER_TOKENS=ann:[REDACTED]ann,bo:[REDACTED]bo,both:[REDACTED]both",
+  "TOOL_TOKENS=rig:[REDACTED]rig,both:[REDACTED]both",
+]
+
 fn with_server(scene: fn()) {
-  test_db.run(
-    main,
-    database.Migrations.steps,
-    settings: [
-      "ENGINEER_TOKENS=ann:[REDACTED]ann,bo:[REDACTED]bo,both:[REDACTED]both",
-      "TOOL_TOKENS=rig:[REDACTED]rig,both:[REDACTED]both",
-    ],
-    scene,
-  )
+  test_db.run(main, database.Migrations.steps, settings: token_settings, scene)
 }
 
 fn client(name: Str) -> TestClient {
@@ -466,4 +466,60 @@ test "a write-only value goes to the database alone, even if it's refused or can
     expect not refused.any(reply => reply.contains("sesame"))
     expect since.places_reached("sesame") == [:peer("sql")]
   })
+}
+
+// Stores an entry as another program might. Each sub-index is the JSON that stands in its place.
+fn store_directly(index: Int, sub_zero: Int, sub_indexes: [Str]) {
+  pairs =
+    sub_indexes.map(at => `[AT, {"name": "Step", "type": "uint8", "value": 9}]`.replace("AT", at))
+  list = "[{pairs.join(", ")}]"
+  with db.Pool = db.new_pool(), db.Db = test_db.of_scene() {
+    db.transaction(tx => tx.execute("""
+      insert into entry values (1, {index}, 'Steps', 'read_write', {sub_zero}, {list}::text::jsonb)
+      on conflict (device_id, index)
+      do update set sub_zero = excluded.sub_zero, sub_entries = excluded.sub_entries
+      """))
+  }
+}
+
+test "the database refuses a list whose length isn't its count of sub-entries" {
+  with_server(() => {
+    device = import_drive()
+    before = stored_entries()
+    for index in [8192, 8193] {  // One is updated, and one is new.
+      for beside_one in ["1", "0", "256", "-1", "1.0", "1.5", `"1"`, `"2"`, "null", "[2]"] {
+        expect store_directly(index, 2, ["1", beside_one]) fails
+        expect store_directly(index, 1, ["1", beside_one]) fails
+      }
+    }
+
+    expect stored_entries() == before
+    store_directly(8192, 3, ["255", "1", "10"])
+    store_directly(8193, 0, [])
+    expect value_at(device, "8192/0") == "3" and value_at(device, "8192/255") == "9"
+    expect value_at(device, "8193/0") == "0"
+  })
+}
+
+test "a list that got past the first release's check stops the upgrade, until it's repaired" {
+  first_release = database.Migrations.steps[..8]
+  inserts: [Sql] = ["insert into device (name) values ('Drive')"]
+  test_db.run(
+    main,
+    first_release,
+    autostart: false,
+    settings: token_settings,
+    inserts: inserts,
+    () => {
+      store_directly(8192, 2, ["1", each("1", "0")])
+      since = checkpoint()
+      expect start_command("").wait_for_exit(10s) == 2
+      expect since.was_logged("violates sub_indexes_are_counted")
+
+      store_directly(8192, 2, ["1", "2"])
+      start([])
+      expect becomes_true(10s, () => tool().get("/devices").end is :status(200))
+      expect value_at("/devices/1", "8192/0") == "2"
+    },
+  )
 }
