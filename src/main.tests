@@ -10,6 +10,7 @@ import server/scenarios {
 }
 import server/test_db
 import server/two_worlds
+import ./model
 
 with scenarios
 
@@ -522,4 +523,88 @@ test "a list that got past the first release's check stops the upgrade, until it
       expect value_at("/devices/1", "8192/0") == "2"
     },
   )
+}
+
+// Most writes that are drawn get refused, so `fair_batch` and `fair_add` adjust theirs to pass.
+type Action =
+  | batch(List<model.Write>)
+  | fair_batch(List<model.Write>)
+  | write(model.Write)
+  | add(model.Row)
+  | fair_add(is_secret: Bool, model.SubIndex, model.Sample)
+  | remove(model.Index, model.SubIndex)
+
+type Actions = List<Action> where it.size <= 12
+
+// Makes the change on the server and in the model.
+fn act(edit expected: model.Device, action: Action) {
+  (ann, entries) = (engineer(), "/devices/1/entries")
+  match action {
+    :batch(writes) => expect_same(
+      push(
+        ann,
+        "/devices/1",
+        writes.map(write => (write.index, write.sub_index, write.value.json)),
+      ),
+      () => expected.write_all(writes),
+    )
+    :fair_batch(writes) => act(edit expected, :batch(expected.allowed(writes)))
+    :write(write) => expect_same(
+      ann.put("{entries}/{write.index}/{write.sub_index}", "\{\"value\": {write.value.json}}"),
+      () => expected.write_all([write]),
+    )
+    :add(row) => expect_same(ann.post("{entries}/{row.index}", row.json()), () => expected.add(row))
+    :fair_add(is_secret, sub_index, value) => {
+      row = model.Row { index: if is_secret { 1 } else { 0 }, sub_index, like: value, value }
+      act(edit expected, :add(row))
+    }
+    :remove(index, sub_index) => expect_same(
+      ann.delete("{entries}/{index}/{sub_index}"),
+      () => expected.remove(index, sub_index),
+    )
+  }
+}
+
+fn expect_same(reply: Reply, in_model: fn() fails model.Refused) {
+  in_model() catch refused {
+    expect refusal(reply) == refused.answer
+    return
+  }
+
+  expect reply.status() == 204
+}
+
+fn expect_state(expected: model.Device) {
+  for index in 0..model.rights.size {
+    expect tool().get("/devices/1/entries/{index}").body == expected.entry_reply(index)
+  }
+
+  sheet = csv.rows(engineer().get("/devices/1/sheet.csv").body, ',')
+  expect sheet[1..].map(cells => cells.join("|")) == expected.sheet_rows()
+
+  // Only the database can say whether a write-only value was saved.
+  secrets = test_db.rows("""
+    select (pair -> 1 -> 'value')::text from entry, jsonb_array_elements(sub_entries) pair
+    where rights = 'write_only' order by pair -> 0
+    """)
+  expect secrets.map(cells => cells[0] else "null").join(" ")
+    == expected.rows_of(1).map(row => row.value.json).join(" ")
+}
+
+test "the server agrees with a plain list of sub-entries" (
+  addresses: List<model.Write>,
+  actions: Actions,
+) {
+  set_time_limit(5m)
+  with_server(() => {
+    var expected = model.Device.at(addresses)
+    expect engineer().post("/devices", expected.import_body()).status() == 201
+    expect_state(expected)
+    for action in actions {
+      act(edit expected, action)
+      expect_state(expected)
+    }
+
+    expect tool().get("/devices").text_at("items.0.name") == "Model"
+  })
 }

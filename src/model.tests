@@ -1,0 +1,146 @@
+// A plain model of one device, for main.tests to compare the server with. It's written from SPEC.md
+// and NOTES.md, and shares no code with the server. It has few addresses, so that steps overlap.
+
+pub type Index = Int where 0 <= it <= 4
+pub type SubIndex = Int where 0 <= it <= 3
+
+// The rights of the entry at each index. There's no entry at the last index.
+pub const rights: [Str] = ["read_write", "write_only", "constant", "read_only"]
+
+// Each value has its JSON, its cell in the sheet, and the types that it fits.
+pub table Sample | json: Str              | cell: Str               | types: [Str] {
+  zero           | "0"                    | "0"                     | ["uint8", "int8", "uint64"]
+  negative       | "-128"                 | "-128"                  | ["int8"]
+  byte           | "255"                  | "255"                   | ["uint8", "uint64"]
+  widest         | "18446744073709551615" | "'18446744073709551615" | ["uint64"]
+  yes            | "true"                 | "true"                  | ["boolean"]
+  no             | "false"                | "false"                 | ["boolean"]
+  word           | `"té"`                 | "té"                    | ["string"]
+  formula        | `"=1"`                 | "'=1"                   | ["string"]
+}
+
+// A sub-entry other than zero. It has the type that suits `like` best.
+pub data Row { index: Index, sub_index: SubIndex, like: Sample, value: Sample }
+
+pub fn Row.declared(self) -> Str { @like.types[0] }
+pub fn Row.name(self) -> Text { "Step {@index}.{@sub_index}" }
+
+// The row as it's sent, or without its value, as a write-only one is shown.
+pub fn Row.json(self, has_value: Bool = true) -> Text {
+  value = if has_value { ",\"value\":{@value.json}" } else { "" }
+  "\{\"sub_index\":{@sub_index},\"name\":\"{@name()}\",\"type\":\"{@declared()}\"{value}}"
+}
+
+pub data Write { index: Index, sub_index: SubIndex, value: Sample }
+
+// The rows are in the order that they were added.
+pub data Device { rows: List<Row> = [] }
+
+fn Device.find(self, index: Int, sub_index: Int) -> Int? {
+  @rows.find_where(row => row.index == index and row.sub_index == sub_index)
+}
+
+pub fn Device.rows_of(self, index: Int) -> List<Row> {
+  @rows.filter(row => row.index == index).sorted_by(row => row.sub_index)
+}
+
+// Makes a device that can be imported, of the addresses that can be in one.
+pub fn Device.at(addresses: [Write]) -> Device {
+  var device = Device {}
+  for Write { index, sub_index, value } in addresses {
+    if index < rights.size and sub_index != 0 and device.find(index, sub_index) is none {
+      device.rows.push(Row { index, sub_index, like: value, value })
+    }
+  }
+
+  device
+}
+
+// ## Changes
+// Each fails with the status and the code that the server has to refuse it with.
+
+pub data Refused { answer: Text }
+
+fn check_address(index: Int, sub_index: Int) {
+  if index >= rights.size { fail Refused { answer: "404 no_such_entry" } }
+  if rights[index] is "constant" | "read_only" { fail Refused { answer: "409 not_writable" } }
+  if sub_index == 0 { fail Refused { answer: "422 sub_index_zero" } }
+}
+
+fn check_fit(row: Row) {
+  if not row.value.types.has(row.declared()) { fail Refused { answer: "422 does_not_fit" } }
+}
+
+fn Device.existing(self, index: Int, sub_index: Int) -> Int {
+  check_address(index, sub_index)
+  @find(index, sub_index) else fail Refused { answer: "404 no_such_sub_entry" }
+}
+
+pub fn Device.write_all(edit self, writes: [Write]) {
+  var rows = copy @rows
+  for write in writes {
+    edit row = rows[@existing(write.index, write.sub_index)]
+    row.value = write.value
+    check_fit(row)
+  }
+
+  @rows = rows
+}
+
+pub fn Device.add(edit self, row: Row) {
+  check_address(row.index, row.sub_index)
+  if @find(row.index, row.sub_index) is not none { fail Refused { answer: "409 sub_index_taken" } }
+  check_fit(row)
+  @rows.push(row)
+}
+
+pub fn Device.remove(edit self, index: Int, sub_index: Int) {
+  _ = @rows.remove(@existing(index, sub_index))
+}
+
+// Aims each write at a writable row that its value fits, and leaves it out if there's none.
+pub fn Device.allowed(self, writes: [Write]) -> List<Write> {
+  writes.filter_map(write => {
+    rows = @rows.filter(row => row.index <= 1 and write.value.types.has(row.declared()))
+    if rows.is_empty() { return none }
+    row = rows[(write.index + write.sub_index) % rows.size]
+    Write { index: row.index, sub_index: row.sub_index, value: write.value }
+  })
+}
+
+// ## What's sent and shown
+
+fn entry_json(index: Int, sub_entries: [Text]) -> Text {
+  "\{\"index\":{index},\"name\":\"Entry {index}\",\"rights\":\"{rights[index]}\",\"sub_entries\":[{sub_entries.join(",")}]}"
+}
+
+// The entries and their rows are out of order.
+pub fn Device.import_body(self) -> Text {
+  entries = List.filled_by(rights.size, index => {
+    entry_json(index, @rows.filter(row => row.index == index).map(row => row.json()))
+  })
+
+  "\{\"name\":\"Model\",\"entries\":[{entries.reversed().join(",")}]}"
+}
+
+pub fn Device.entry_reply(self, index: Int) -> Text {
+  rows = @rows_of(index)
+  zero =
+    "\{\"sub_index\":0,\"name\":\"Number of sub-entries\",\"type\":\"uint8\",\"value\":{rows.size}}"
+  entry_json(index, [zero] + rows.map(row => row.json(has_value: rights[index] != "write_only")))
+}
+
+// The rows below the headings, with a bar between the cells.
+pub fn Device.sheet_rows(self) -> List<Text> {
+  var lines = List<Text>()
+  for index, its_rights in rights {
+    (entry, rows) = ("0x000{index}|Entry {index}|{its_rights}", @rows_of(index))
+    lines.push("{entry}|0|Number of sub-entries|uint8|{rows.size}")
+    for row in rows {
+      cell = if its_rights == "write_only" { "" } else { row.value.cell }
+      lines.push("{entry}|{row.sub_index}|{row.name()}|{row.declared()}|{cell}")
+    }
+  }
+
+  lines
+}
