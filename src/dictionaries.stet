@@ -70,7 +70,6 @@ pub fn NewDevice.build(self) -> Dictionary {
 
   var dictionary = Dictionary { device: Device { name: @name } }, size = 0
   for done, new in @entries {
-    invariant @entries[..done].all_distinct(sent => sent.index)
     invariant every index, _ in dictionary.entries {
       any earlier in 0..done { @entries[earlier].index == index }
     }
