@@ -49,15 +49,18 @@ pub Migrations is db.Schema {
 
     // The stored list has a pair of a sub-index and a sub-entry for each item. sub_zero_is_count
     // goes by its length, which is only the count if the sub-indexes differ and are from 1 to 255.
+    // A function in plain SQL would be planned again for each row that's saved.
     db.step(
       "create_count_sub_indexes",
       """
         create function count_sub_indexes(sub_entries jsonb) returns bigint
-        language sql immutable parallel safe
-        return (
-          select count(distinct pair ->> 0) from jsonb_array_elements(sub_entries) pair
-          where jsonb_typeof(pair -> 1) = 'object'
-            and (pair -> 0)::text ~ '^[1-9][0-9]*$' and pair -> 0 <= '255'::jsonb)
+        language plpgsql immutable parallel safe as $$
+        begin
+          return (
+            select count(distinct pair ->> 0) from jsonb_array_elements(sub_entries) pair
+            where jsonb_typeof(pair -> 1) = 'object'
+              and (pair -> 0)::text ~ '^[1-9][0-9]*$' and pair -> 0 <= '255'::jsonb);
+        end $$
         """,
     ).ignorable(),
     db.step(
