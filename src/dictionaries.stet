@@ -16,6 +16,15 @@ pub data Device is Row { name: Name }
 pub data Dictionary { device: Device? = none, entries: Map<Int, Entry> = Map() }
 
 pub fn Dictionary.is_valid(self) -> Bool {
+  // Other claims and each save rely on this, so it's pinned to the spec's own words.
+  claim result == every _, entry in @entries {
+    not entry.sub_entries.value.has(0)
+      and entry.sub_zero == entry.sub_entries.value.size
+      and every _, held in entry.sub_entries.value {
+        values.device_can_hold(held.declared, held.value)
+      }
+  }
+
   every _, entry in @entries { entry.is_valid() }
 }
 
