@@ -50,15 +50,31 @@ A refusal looks like `{"error": "index 8192, sub-index 1: the value doesn't fit 
 | 422 | `does_not_fit`, `sub_index_zero` |
 
 ## What's proved, and what isn't
-These are proved of the code that changes or reads a dictionary once it's loaded:
-- After any import or change, each sub-entry zero is the count of its entry's other sub-entries, and each value fits its type.
-- No change alters a constant or read-only entry, removes an entry or gives one other rights.
-- A batch is accepted exactly when each of its writes names a sub-entry, other than zero, of a writable entry, and has a value that fits. Each of those then holds the last value written to it, and no other sub-entry changes. A refused batch changes nothing.
-- Adding or removing a sub-entry leaves the others as they were, apart from the count.
-- Reading a sub-entry gives its value, unless its entry is write-only, and then it gives none. Reading sub-entry zero gives the count.
+### Proved
+These hold for every call that returns, from the parsed request and the loaded dictionary up to the value that's saved or shown. A call that panics gets 500 and saves nothing.
+- **Counts and types.** After an import, each sub-entry zero is the count of its entry's other sub-entries, and each value fits its type. Every change keeps that so.
+- **Imports.** The dictionary has every name, right, type and value that was sent, and nothing else. Its entries are accepted exactly when no address is repeated, no sub-index is zero, each value fits, and there are at most 20,000 sub-entries.
+- **After the import,** no change alters a constant or read-only entry, adds or removes an entry, gives one other rights, or renames an entry or the device.
+- **Batches.** A batch is accepted exactly when each of its writes names a sub-entry, other than zero, of a writable entry, and has a value that fits. Each of those then holds the last value written to it, and nothing else changes. A refused batch changes nothing, and names its first bad write.
+- **Adding and removing.** A sub-entry is added exactly when its entry is writable, its sub-index is free and isn't zero, its value fits, and the dictionary has room. One is removed exactly when its entry is writable, it's there, and it isn't zero. Nothing else changes but the count, and a refusal changes nothing.
+- **Reading.** A sub-entry is read with its name, type and value, except that a write-only one has no value. A whole entry is read as sub-entry zero and then each of the others, once and in order, so sub-entry zero is the number of rows after it. The sheet is made from those same lists.
+- **Write-only values.** If two dictionaries differ only in those, each entry and sub-entry reads the same in both. A batch, an addition or a removal gets the same answer from both, and they still differ only in those values afterward.
+- **Roles.** Every route that writes asks for an engineer.
 
-The compiler checks that the service writes dictionaries only through the function that has the first two rules.
+### Where the proofs stop
+- The first and third points cover any route that's added, since the compiler checks that dictionaries are only written through the function that has those claims. The points on batches, adding and removing are about one function each, and that the routes call them rightly is tested.
+- The compiler also checks that only src/storage.stet reads the database. Its reads give a handler only what may be shown. But a route that changes a dictionary is handed all of it, so a new kind of change needs its own proof in src/privacy.stet.
+- Nothing is proved or tested of how long a reply takes. Write-only values are stored unencrypted, so whoever can read the database can read them.
+- For a day, a retry under an `Idempotency-Key` is compared with that engineer's first request. So with their token and that key, one can confirm a guess at what they sent. Other callers can't.
+
+### Checked at run time
+The service checks a dictionary's counts and types again each time that it saves one.
 
 Postgres checks two things on each write, from any program that leaves its constraints and triggers on. An entry's stored sub-indexes are all different and from 1 to 255, and its sub-entry zero is their count. A constant or read-only entry is never updated or deleted. It doesn't check that a value fits, or stop another program from adding an entry.
 
-These are only tested: that an import keeps what was sent; that a fair addition is accepted; saving and loading, including crashes and changes at the same time; sign-in and roles; the limit on size; and the JSON and the sheet, including that they show no write-only value.
+### Only tested
+- Reading a request, saving and loading, and writing the JSON and the sheet. A plain model is compared with the server after generated imports and changes.
+- That no reply's bytes depend on a write-only value. Every route is called on two servers whose secrets differ. Another test looks for a secret in the log.
+- A crash during a batch, retries, and changes at the same time.
+- Sign-in, which tokens are engineers', and that only engineers get the sheet.
+- That no two devices have the same name, and the time that the largest dictionaries take.
