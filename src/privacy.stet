@@ -70,7 +70,33 @@ pub fn batches_agree(edit a: Dictionary, edit b: Dictionary, writes: [Write]) ->
     )
   }
 
-  refusal_from(() => a.write_all(writes)) == refusal_from(() => b.write_all(writes))
+  is_same = refusal_from(() => a.write_all(writes)) == refusal_from(() => b.write_all(writes))
+
+  // The batch's claims go by address, so compare the two that way first.
+  prove every index: u16, sub_index: u8 {
+    sub_entries_are_alike(
+      sub_entry_at(a, index, sub_index),
+      sub_entry_at(b, index, sub_index),
+      is_secret: a.entries.get(index)?.rights == Rights.write_only,
+    )
+  }
+
+  // A key that isn't a 16-bit index has no address, but then no write can name it.
+  prove every index, entry in a.entries {
+    b.entries.get(index) is some(other) and entries_are_alike(entry, other)
+  } by {
+    if u16.of(index) is some(named) {
+      prove every sub_index: u8 {
+        entry.sub_entries.value.get(sub_index) == sub_entry_at(a, named, sub_index)
+          and b.entries[index].sub_entries.value.get(sub_index) == sub_entry_at(b, named, sub_index)
+      }
+    } else {
+      prove identical(a.entries.get(index), (old a).entries.get(index))
+      prove identical(b.entries.get(index), (old b).entries.get(index))
+    }
+  }
+
+  is_same
 }
 
 proof fn writes_keep_alike(a: SubEntry?, b: SubEntry?, index: u16, sub_index: u8, writes: [Write]) {
@@ -88,6 +114,12 @@ pub fn additions_agree(edit a: Dictionary, edit b: Dictionary, index: u16, new: 
   proved require are_alike(a, b)
   claim result
   claim are_alike(a, b)
+
+  // One is full only if the other is.
+  prove a.entries.values().map(entry => entry.sub_zero)
+    == b.entries.values().map(entry => entry.sub_zero)
+  prove maps.sum(a.entries, entry => 1 + Int(entry.sub_zero))
+    == maps.sum(b.entries, entry => 1 + Int(entry.sub_zero))
 
   refusal_from(() => a.add_sub_entry(index, new)) == refusal_from(() => b.add_sub_entry(index, new))
 }
