@@ -79,10 +79,11 @@ test "an imported device is listed, and its name can't be used again" {
   })
 }
 
-test "of two imports with one name at once, one is saved" {
+test "of two imports with one name at once, one is saved, and the other is told why not" {
   with_server(() => {
-    statuses = tasks.map_index(2, i => client(["ann", "bo"][i]).post("/devices", drive).status())
-    expect statuses.sorted() == [201, 409] and stored_entries().size == 4
+    replies = tasks.map_index(2, i => client(["ann", "bo"][i]).post("/devices", drive))
+    expect replies.map(reply => reply.status()).sorted() == [201, 409]
+    expect replies.any(reply => reply.contains("name_taken")) and stored_entries().size == 4
   })
 }
 
