@@ -526,7 +526,7 @@ test "a list that got past the first release's check stops the upgrade, until it
   )
 }
 
-// Most writes that are drawn get refused, so `fair_batch` and `fair_add` adjust theirs to pass.
+// Most changes that are drawn get refused, so `fair_batch` and `fair_add` adjust theirs to pass.
 type Action =
   | batch(List<model.Write>)
   | fair_batch(List<model.Write>)
@@ -534,62 +534,56 @@ type Action =
   | add(model.Row)
   | fair_add(is_secret: Bool, model.SubIndex, model.Sample)
   | remove(model.Index, model.SubIndex)
+  | import_other(model.OtherName)
 
 type Actions = List<Action> where it.size <= 12
 
-// Makes the change on the server and in the model.
-fn act(edit expected: model.Device, action: Action) {
-  (ann, entries) = (engineer(), "/devices/1/entries")
-  match action {
-    :batch(writes) => expect_same(
-      push(
-        ann,
-        "/devices/1",
-        writes.map(write => (write.index, write.sub_index, write.value.json)),
-      ),
-      () => expected.write_all(writes),
-    )
-    :fair_batch(writes) => act(edit expected, :batch(expected.allowed(writes)))
-    :write(write) => expect_same(
-      ann.put("{entries}/{write.index}/{write.sub_index}", "\{\"value\": {write.value.json}}"),
-      () => expected.write_all([write]),
-    )
-    :add(row) => expect_same(ann.post("{entries}/{row.index}", row.json()), () => expected.add(row))
-    :fair_add(is_secret, sub_index, value) => {
-      row = model.Row { index: if is_secret { 1 } else { 0 }, sub_index, like: value, value }
-      act(edit expected, :add(row))
-    }
-    :remove(index, sub_index) => expect_same(
-      ann.delete("{entries}/{index}/{sub_index}"),
-      () => expected.remove(index, sub_index),
-    )
+fn Action.change(self, device: model.Device) -> model.Change {
+  match self {
+    :batch(writes) => :batch(writes)
+    :fair_batch(writes) => :batch(device.allowed(writes))
+    :write(write) => :write(write)
+    :add(row) => :add(row)
+    :fair_add(is_secret, sub_index, value) =>
+      :add(model.Row { index: if is_secret { 1 } else { 0 }, sub_index, like: value, value })
+    :remove(index, sub_index) => :remove(index, sub_index)
+    :import_other(other) => :import_other(other)
   }
 }
 
-fn expect_same(reply: Reply, in_model: fn() fails model.Refused) {
-  in_model() catch refused {
-    expect refusal(reply) == refused.answer
-    return
+// Returns the server's answer, in the model's form.
+fn send(by: TestClient, change: model.Change) -> Text {
+  entries = "/devices/1/entries"
+  reply = match change {
+    :batch(writes) =>
+      push(by, "/devices/1", writes.map(write => (write.index, write.sub_index, write.value.json)))
+    :write(write) =>
+      by.put("{entries}/{write.index}/{write.sub_index}", "\{\"value\": {write.value.json}}")
+    :add(row) => by.post("{entries}/{row.index}", row.json())
+    :remove(index, sub_index) => by.delete("{entries}/{index}/{sub_index}")
+    :import_other(other) => by.post("/devices", "\{\"name\": \"{other.name}\", \"entries\": []}")
   }
 
-  expect reply.status() == 204
+  if reply.status() < 300 { "{reply.status()}" } else { refusal(reply) }
 }
 
-fn expect_state(expected: model.Device) {
-  for index in 0..model.rights.size {
-    expect tool().get("/devices/1/entries/{index}").body == expected.entry_reply(index)
-  }
-
+fn server_state() -> model.State {
   sheet = csv.rows(engineer().get("/devices/1/sheet.csv").body, ',')
-  expect sheet[1..].map(cells => cells.join("|")) == expected.sheet_rows()
+  devices = tool().get("/devices")
 
   // Only the database can say whether a write-only value was saved.
   secrets = test_db.rows("""
     select (pair -> 1 -> 'value')::text from entry, jsonb_array_elements(sub_entries) pair
     where rights = 'write_only' order by pair -> 0
     """)
-  expect secrets.map(cells => cells[0] else "null").join(" ")
-    == expected.rows_of(1).map(row => row.value.json).join(" ")
+  model.State {
+    entries: List.filled_by(model.rights.size, at => tool().get("/devices/1/entries/{at}").body),
+    sheet_rows: sheet[1..].map(cells => cells.join("|")),
+    secrets: secrets.map(cells => cells[0] else "null"),
+    names: List
+      .filled_by(devices.int_at("items.size"), at => devices.text_at("items.{at}.name"))
+      .sorted(),
+  }
 }
 
 test "the server agrees with a plain list of sub-entries" (
@@ -600,12 +594,67 @@ test "the server agrees with a plain list of sub-entries" (
   with_server(() => {
     var expected = model.Device.at(addresses)
     expect engineer().post("/devices", expected.import_body()).status() == 201
-    expect_state(expected)
+    expect server_state() == expected.state()
     for action in actions {
-      act(edit expected, action)
-      expect_state(expected)
+      change = action.change(expected)
+      expect send(engineer(), change) == expected.answer(change)
+      expect server_state() == expected.state()
     }
+  })
+}
 
-    expect tool().get("/devices").text_at("items.0.name") == "Model"
+const orders_of_three: [[Int; 3]] = [
+  [0, 1, 2],
+  [0, 2, 1],
+  [1, 0, 2],
+  [1, 2, 0],
+  [2, 0, 1],
+  [2, 1, 0],
+]
+
+// Returns the device as it's left by an order of the changes that gives these answers and this
+// state.
+fn explained_in_turn(
+  before: model.Device,
+  changes: [model.Change],
+  answers: [Text],
+  state: model.State,
+) -> model.Device? {
+  for order in orders_of_three {
+    var device = copy before
+    if order.all(at => device.answer(changes[at]) == answers[at]) and device.state() == state {
+      return device
+    }
+  }
+
+  none
+}
+
+// Each change races a copy of itself, and the change before it.
+test "changes that overlap are answered and saved as if they had taken turns" (
+  addresses: List<model.Write>,
+  drawn: Actions,
+) {
+  set_time_limit(5m)
+
+  // Few runs are made, so each one starts with a change of every kind that can succeed.
+  write = model.Write { index: 0, sub_index: 1, value: :byte }
+  every_kind: List<Action> = [
+    :import_other(:pump),
+    :fair_add(is_secret: false, 1, :zero),
+    :write(write),
+    :fair_batch([write]),
+    :remove(0, 1),
+  ]
+  actions = every_kind + drawn
+  with_server(() => {
+    var expected = model.Device.at(addresses)
+    expect engineer().post("/devices", expected.import_body()).status() == 201
+    for at, action in actions {
+      changes = [action, action, actions[max(at - 1, 0)]].map(raced => raced.change(expected))
+      answers = tasks.map_index(3, i => send(client(["ann", "bo", "ann"][i]), changes[i]))
+      expected = explained_in_turn(expected, changes, answers, server_state())
+        else panic("no order of the changes explains {answers}")
+    }
   })
 }

@@ -33,14 +33,16 @@ pub fn Row.json(self, has_value: Bool = true) -> Text {
 
 pub data Write { index: Index, sub_index: SubIndex, value: Sample }
 
-// The rows are in the order that they were added.
-pub data Device { rows: List<Row> = [] }
+pub type OtherName = pump | valve
+
+// The rows are in the order that they were added. Of the other devices, it knows only the names.
+pub data Device { rows: List<Row> = [], others: List<OtherName> = [] }
 
 fn Device.find(self, index: Int, sub_index: Int) -> Int? {
   @rows.find_where(row => row.index == index and row.sub_index == sub_index)
 }
 
-pub fn Device.rows_of(self, index: Int) -> List<Row> {
+fn Device.rows_of(self, index: Int) -> List<Row> {
   @rows.filter(row => row.index == index).sorted_by(row => row.sub_index)
 }
 
@@ -59,7 +61,7 @@ pub fn Device.at(addresses: [Write]) -> Device {
 // ## Changes
 // Each fails with the status and the code that the server has to refuse it with.
 
-pub data Refused { answer: Text }
+data Refused { answer: Text }
 
 fn check_address(index: Int, sub_index: Int) {
   if index >= rights.size { fail Refused { answer: "404 no_such_entry" } }
@@ -76,7 +78,7 @@ fn Device.existing(self, index: Int, sub_index: Int) -> Int {
   @find(index, sub_index) else fail Refused { answer: "404 no_such_sub_entry" }
 }
 
-pub fn Device.write_all(edit self, writes: [Write]) {
+fn Device.write_all(edit self, writes: [Write]) {
   var rows = copy @rows
   for write in writes {
     edit row = rows[@existing(write.index, write.sub_index)]
@@ -87,15 +89,44 @@ pub fn Device.write_all(edit self, writes: [Write]) {
   @rows = rows
 }
 
-pub fn Device.add(edit self, row: Row) {
+fn Device.add(edit self, row: Row) {
   check_address(row.index, row.sub_index)
   if @find(row.index, row.sub_index) is not none { fail Refused { answer: "409 sub_index_taken" } }
   check_fit(row)
   @rows.push(row)
 }
 
-pub fn Device.remove(edit self, index: Int, sub_index: Int) {
+fn Device.remove(edit self, index: Int, sub_index: Int) {
   _ = @rows.remove(@existing(index, sub_index))
+}
+
+fn Device.import_other(edit self, name: OtherName) {
+  if @others.has(name) { fail Refused { answer: "409 name_taken" } }
+  @others.push(name)
+}
+
+pub type Change =
+  | batch(List<Write>)
+  | write(Write)
+  | add(Row)
+  | remove(Index, SubIndex)
+  | import_other(OtherName)
+
+// Makes the change if it's allowed, and returns the status, with the code if it's refused.
+pub fn Device.answer(edit self, change: Change) -> Text {
+  {
+    match change {
+      :batch(writes) => @write_all(writes)
+      :write(write) => @write_all([write])
+      :add(row) => @add(row)
+      :remove(index, sub_index) => @remove(index, sub_index)
+      :import_other(name) => @import_other(name)
+    }
+  } catch refused {
+    return refused.answer
+  }
+
+  if change is :import_other(_) { "201" } else { "204" }
 }
 
 // Aims each write at a writable row that its value fits, and leaves it out if there's none.
@@ -123,7 +154,7 @@ pub fn Device.import_body(self) -> Text {
   "\{\"name\":\"Model\",\"entries\":[{entries.reversed().join(",")}]}"
 }
 
-pub fn Device.entry_reply(self, index: Int) -> Text {
+fn Device.entry_reply(self, index: Int) -> Text {
   rows = @rows_of(index)
   zero =
     "\{\"sub_index\":0,\"name\":\"Number of sub-entries\",\"type\":\"uint8\",\"value\":{rows.size}}"
@@ -131,7 +162,7 @@ pub fn Device.entry_reply(self, index: Int) -> Text {
 }
 
 // The rows below the headings, with a bar between the cells.
-pub fn Device.sheet_rows(self) -> List<Text> {
+fn Device.sheet_rows(self) -> List<Text> {
   var lines = List<Text>()
   for index, its_rights in rights {
     (entry, rows) = ("0x000{index}|Entry {index}|{its_rights}", @rows_of(index))
@@ -143,4 +174,16 @@ pub fn Device.sheet_rows(self) -> List<Text> {
   }
 
   lines
+}
+
+// All that can be seen of the server. The names of its devices are sorted.
+pub data State { entries: List<Text>, sheet_rows: List<Text>, secrets: List<Text>, names: List<Text> }
+
+pub fn Device.state(self) -> State {
+  State {
+    entries: List.filled_by(rights.size, index => @entry_reply(index)),
+    sheet_rows: @sheet_rows(),
+    secrets: @rows_of(1).map(row => "{row.value.json}"),
+    names: (["Model"] + @others.map(other => "{other.name}")).sorted(),
+  }
 }
