@@ -23,7 +23,7 @@
 - A value is never converted: `1.0`, `"1"` and `true` aren't integers, and `1` isn't a boolean. A fraction, an exponent, a null or an integer of more than 128 bits makes the body malformed.
 - 64-bit integers are exact JSON numbers, so a client has to read them without rounding to a float.
 - A string has up to 255 bytes of UTF-8, and a name 1 to 100 characters. Neither may have a NUL.
-- No two devices have exactly the same name.
+- No two devices have exactly the same name. An import is only told `name_taken` if nothing else is wrong with it.
 - A dictionary has at most 20,000 sub-entries, counting each sub-entry zero. The body of an import or a batch may be 50 MB.
 - Reading an entry of a device that doesn't exist gets `no_such_entry`.
 - The sheet is in order of index and sub-index, and shows one moment. It puts a `'` before a cell that a spreadsheet could run as a formula or alter, such as a number of more than 11 characters.

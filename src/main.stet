@@ -18,7 +18,6 @@ claim never uses Db.write except [storage.update]
 // Nothing else reads it. These keep write-only values to themselves, so check that of any new one.
 claim never uses Db.read except [
   storage.update,
-  storage.import_device,
   storage.list_devices,
   storage.has_device,
   storage.read_entry,

@@ -177,7 +177,12 @@ fn Device.sheet_rows(self) -> List<Text> {
 }
 
 // All that can be seen of the server. The names of its devices are sorted.
-pub data State { entries: List<Text>, sheet_rows: List<Text>, secrets: List<Text>, names: List<Text> }
+pub data State {
+  entries: List<Text>,
+  sheet_rows: List<Text>,
+  secrets: List<Text>,
+  names: List<Text>,
+}
 
 pub fn Device.state(self) -> State {
   State {

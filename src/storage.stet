@@ -66,19 +66,19 @@ pub fn update(
 
 // Returns the new device's id.
 pub fn import_device(edit tx: Tx, new: NewDevice) -> Int {
-  // If two imports race past this, the column's unique key refuses one.
-  if tx.one<Int>("select id from device where name = {new.name}") is not none {
-    fail error.conflict("another device has that name", code: "name_taken")
-  }
-
   device_id = db_group.next_id(edit tx, "device (id)")
-  update(edit tx, device_id, dictionary => {
+
+  // Only the unique key can tell that a name is taken, since another import may not have committed
+  // yet. Outside a savepoint, the database's own refusal would be the reply, even if it's caught.
+  tx.savepoint(nested => update(edit nested, device_id, dictionary => {
     if dictionary.device is not none or not dictionary.entries.is_empty() {
       panic("a new id has no rows yet")
     }
 
     dictionary = new.build()
-  })
+  })) catch error.Error { cause: :duplicate("device_name_key"), .. } {
+    fail error.conflict("another device has that name", code: "name_taken")
+  }
 
   device_id
 }
