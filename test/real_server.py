@@ -32,9 +32,9 @@ def wait_until_listening(server, port):
 
 
 def call(status, method, path, body=None, port=PORTS[0]):
-    """Returns the reply's body, which has to come with this status."""
+    """Returns the reply's body, which has to come with this status. Bytes are sent as they are."""
     headers = {"Content-Type": "application/json", "Authorization": f"Bearer {TOKEN}"}
-    sent = None if body is None else json.dumps(body, ensure_ascii=False).encode()
+    sent = json.dumps(body, ensure_ascii=False).encode() if isinstance(body, dict) else body
     began = time.monotonic()
     connection = http.client.HTTPConnection("127.0.0.1", port, timeout=120)
     connection.request(method, path, sent, headers)
@@ -84,6 +84,12 @@ def try_full_dictionary(width):
     assert len(rows) == MAX_SUB_ENTRIES
 
 
+def try_long_list_as_value():
+    device = import_device("Listed", [entry(1, [sub_entry(1, "uint8", 0)])])
+    long_list = b"[" + b"0," * 24_000_000 + b"0]"
+    call(400, "POST", f"{device}/writes", b'{"writes": [{"index": 1, "sub_index": 1, "value": %b}]}' % long_list)
+
+
 def race_two_servers():
     """Each batch writes one number to two entries, so a sheet that has two numbers saw part of one."""
     device = import_device("Raced", [entry(index, [sub_entry(1, "uint8", 0)]) for index in (1, 2)])
@@ -107,6 +113,7 @@ try:
     for server, port in zip(servers, PORTS):
         wait_until_listening(server, port)
     race_two_servers()
+    try_long_list_as_value()
     for width in (0, 1, 249):
         try_full_dictionary(width)
 finally:
