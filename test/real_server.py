@@ -1,7 +1,7 @@
 #!/usr/bin/env python3
-# Runs two copies of the built server on one database, to try the largest dictionaries and real
-# races. It needs the program's path in PROGRAM, free ports from PORT, and an empty database in
-# DATABASE_URL.
+# Runs copies of the built server on one database, to try the largest dictionaries, bulky bodies
+# and real races. It needs the program's path in PROGRAM, free ports from PORT, and an empty
+# database in DATABASE_URL.
 import csv
 import http.client
 import io
@@ -12,13 +12,16 @@ import subprocess
 import time
 from concurrent.futures import ThreadPoolExecutor
 
-PORTS = [int(os.environ["PORT"]), int(os.environ["PORT"]) + 1]
+PORTS = [int(os.environ["PORT"]) + n for n in range(3)]
+CRAMPED_PORT = PORTS[2]  # Its server has little memory, so a few MB show what 50 would do.
 TOKEN = "the-test-token-of-ann"
 MAX_SUB_ENTRIES = 20_000
 
 
 def start(port):
     settings = {"PORT": str(port), "ENGINEER_TOKENS": f"ann:{TOKEN}"}
+    if port == CRAMPED_PORT:
+        settings["STET_MEMORY"] = "128M"
     return subprocess.Popen([os.environ["PROGRAM"]], env={**os.environ, **settings})
 
 
@@ -90,6 +93,36 @@ def try_long_list_as_value():
     call(400, "POST", f"{device}/writes", b'{"writes": [{"index": 1, "sub_index": 1, "value": %b}]}' % long_list)
 
 
+def with_each_part_replaced(part):
+    """Yields a copy of this JSON for each value in it, with "HOLE" in that value's place."""
+    yield "HOLE"
+    if isinstance(part, dict):
+        for name, member in part.items():
+            yield from ({**part, name: holed} for holed in with_each_part_replaced(member))
+    elif isinstance(part, list):
+        yield from ([holed] for holed in with_each_part_replaced(part[0]))
+
+
+def try_bulk_everywhere():
+    """A bulky thing of the wrong kind is refused as malformed, wherever it is in a large body."""
+    device = import_device("Bulky", [entry(1, [sub_entry(1, "uint8", 0)])])
+    bodies = {
+        "/devices": {"name": "Refused", "entries": [entry(1, [sub_entry(1, "uint8", 0)])]},
+        f"{device}/writes": {"writes": [{"index": 1, "sub_index": 1, "value": 0}]},
+    }
+    bulks = [
+        "[" + "0," * 2_000_000 + "0]",
+        "[" + "{}," * 1_300_000 + "{}]",
+        "[" * 2_000_000 + "]" * 2_000_000,
+        "{" + ",".join(f'"{n}":0' for n in range(400_000)) + "}",
+        "9" * 4_000_000,
+    ]
+    for path, body in bodies.items():
+        for holed in with_each_part_replaced(body):
+            for bulk in bulks:
+                call(400, "POST", path, json.dumps(holed).replace('"HOLE"', bulk).encode(), CRAMPED_PORT)
+
+
 def race_two_servers():
     """Each batch writes one number to two entries, so a sheet that has two numbers saw part of one."""
     device = import_device("Raced", [entry(index, [sub_entry(1, "uint8", 0)]) for index in (1, 2)])
@@ -113,6 +146,7 @@ try:
     for server, port in zip(servers, PORTS):
         wait_until_listening(server, port)
     race_two_servers()
+    try_bulk_everywhere()
     try_long_list_as_value()
     for width in (0, 1, 249):
         try_full_dictionary(width)
