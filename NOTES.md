@@ -20,7 +20,7 @@
 - The other sub-indexes run from 1 to 255, and an entry may have none. Each needs a value when it's imported or added, even if it's write-only.
 - A write to a constant or read-only entry is refused even if it has the value that's already there.
 - A batch's refusal names its first bad write. An empty batch is accepted.
-- A value is never converted: `1.0`, `"1"` and `true` aren't integers, and `1` isn't a boolean. A fraction, an exponent, a null or an integer of more than 128 bits makes the body malformed.
+- A value is never converted: `1.0`, `"1"` and `true` aren't integers, and `1` isn't a boolean. A fraction, an exponent, a null or an integer that doesn't fit a signed 128 bits makes the body malformed.
 - 64-bit integers are exact JSON numbers, so a client has to read them without rounding to a float.
 - A string has up to 255 bytes of UTF-8, and a name 1 to 100 characters. Neither may have a NUL.
 - No two devices have exactly the same name. An import is only told `name_taken` if nothing else is wrong with it.

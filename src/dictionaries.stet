@@ -5,7 +5,7 @@ import json { Json }
 import maps
 import sql { Row }
 import ./entries { Entry, Name, Reason, Rights, SubEntry }
-import ./values { Type, Value }
+import ./values { SentValue, Type }
 
 // Every change loads the whole dictionary, so its size has a limit. Each sub-entry zero counts.
 const max_sub_entries = 20_000
@@ -32,14 +32,18 @@ pub data Refusal { index: u16, sub_index: u8? = none, reason: Reason }
 
 // ## Importing
 
-pub data NewSubEntry { sub_index: u8, name: Name, declared: Type, value: Value }
-pub NewSubEntry is Json { declared as "type" }
+pub data NewSubEntry { sub_index: u8, name: Name, declared: Type, sent: SentValue }
+
+pub NewSubEntry is Json {
+  declared as "type"
+  sent as "value"
+}
 
 pub data NewEntry is Json { index: u16, name: Name, rights: Rights, sub_entries: List<NewSubEntry> }
 pub data NewDevice is Json { name: Name, entries: List<NewEntry> }
 
 fn NewSubEntry.content(self) -> SubEntry {
-  SubEntry { name: @name, declared: @declared, value: @value }
+  SubEntry { name: @name, declared: @declared, value: @sent.value }
 }
 
 fn NewEntry.build(self) -> Entry {
@@ -94,7 +98,8 @@ pub fn NewDevice.build(self) -> Dictionary {
 
 // ## Writing
 
-pub data Write is Json { index: u16, sub_index: u8, value: Value }
+pub data Write { index: u16, sub_index: u8, sent: SentValue }
+pub Write is Json { sent as "value" }
 
 // Makes all of the writes, in order, or fails for the first that's refused and makes none.
 pub fn Dictionary.write_all(edit self, writes: [Write]) {
@@ -160,7 +165,7 @@ fn Dictionary.write(edit self, write: Write) {
 
   edit entry = @entries.get(write.index)
     else fail Refusal { index: write.index, sub_index: write.sub_index, reason: :no_such_entry }
-  entry.write(write.sub_index, write.value) catch reason {
+  entry.write(write.sub_index, write.sent.value) catch reason {
     fail Refusal { index: write.index, sub_index: write.sub_index, reason }
   }
 }
@@ -173,7 +178,7 @@ pub fn Dictionary.add_sub_entry(edit self, index: u16, new: NewSubEntry) {
       == (is_open_to_change(old self, index)
         and new.sub_index != 0
         and sub_entry_at(old self, index, new.sub_index) is none
-        and values.device_can_hold(new.declared, new.value)
+        and values.device_can_hold(new.declared, new.sent.value)
         and sub_entry_count(old self) < 20_000)
   }
 
@@ -185,7 +190,7 @@ pub fn Dictionary.add_sub_entry(edit self, index: u16, new: NewSubEntry) {
     if succeeds and at == index and sub_index == new.sub_index {
       sub_entry_at(old self, at, sub_index) is none
         and sub_entry_at(self, at, sub_index)
-          == SubEntry { name: new.name, declared: new.declared, value: new.value }
+          == SubEntry { name: new.name, declared: new.declared, value: new.sent.value }
     } else {
       sub_entry_at(self, at, sub_index) == sub_entry_at(old self, at, sub_index)
     }
@@ -227,7 +232,7 @@ pub fn Dictionary.remove_sub_entry(edit self, index: u16, sub_index: u8) {
 
 spec fn is_sound(sent: NewEntry) -> Bool {
   sent.sub_entries.all_distinct(new => new.sub_index) and every new in sent.sub_entries {
-    new.sub_index != 0 and values.device_can_hold(new.declared, new.value)
+    new.sub_index != 0 and values.device_can_hold(new.declared, new.sent.value)
   }
 }
 
@@ -236,7 +241,7 @@ spec fn is_as_sent(entry: Entry, sent: NewEntry) -> Bool {
     and entry.rights == sent.rights
     and every new in sent.sub_entries {
       entry.sub_entries.value.get(new.sub_index)
-        == SubEntry { name: new.name, declared: new.declared, value: new.value }
+        == SubEntry { name: new.name, declared: new.declared, value: new.sent.value }
     }
     and every sub_index, _ in entry.sub_entries.value {
       any new in sent.sub_entries { new.sub_index == sub_index }
@@ -261,7 +266,7 @@ spec fn is_allowed(dictionary: Dictionary, write: Write) -> Bool {
   is_open_to_change(dictionary, write.index)
     and write.sub_index != 0
     and sub_entry_at(dictionary, write.index, write.sub_index) is some(target)
-    and values.device_can_hold(target.declared, write.value)
+    and values.device_can_hold(target.declared, write.sent.value)
 }
 
 // What a write that isn't allowed is told.
@@ -303,7 +308,7 @@ spec fn keeps_other_entries(before: Dictionary, after: Dictionary, changed: u16)
 
 spec fn after_write(before: SubEntry?, index: u16, sub_index: u8, write: Write) -> SubEntry? {
   if write.index != index or write.sub_index != sub_index { return before }
-  SubEntry { ..try before, value: write.value }
+  SubEntry { ..try before, value: write.sent.value }
 }
 
 spec fn after_writes(before: SubEntry?, index: u16, sub_index: u8, writes: [Write]) -> SubEntry? {

@@ -1,5 +1,7 @@
+import ./values { Value }
+
 fn byte(sub_index: u8, n: Int) -> NewSubEntry {
-  NewSubEntry { sub_index, name: "Gain", declared: :uint8, value: :integer(n) }
+  NewSubEntry { sub_index, name: "Gain", declared: :uint8, sent: SentValue { value: :integer(n) } }
 }
 
 fn entry(index: u16, rights: Rights, sub_entries: List<NewSubEntry>) -> NewEntry {
@@ -58,7 +60,7 @@ test "an import may reach the limit on size, and not pass it" {
 }
 
 fn write(index: u16, sub_index: u8, n: Int) -> Write {
-  Write { index, sub_index, value: :integer(n) }
+  Write { index, sub_index, sent: SentValue { value: :integer(n) } }
 }
 
 fn one_of_each() -> Dictionary {

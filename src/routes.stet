@@ -11,7 +11,7 @@ import ./dictionaries { Dictionary, NewDevice, NewSubEntry, Refusal, Write }
 import ./entries { Listing, Reading, Reason }
 import ./review_sheet
 import ./storage { ListedDevice }
-import ./values { Value }
+import ./values { SentValue }
 
 pub fn add_routes(edit router: http.Router<Text>) {
   router.read("GET /devices", list_devices)
@@ -24,7 +24,9 @@ pub fn add_routes(edit router: http.Router<Text>) {
     whole.change("PUT /devices/:id/entries/:index/:sub_index", write_one)
     whole.change("POST /devices/:id/entries/:index", add_sub_entry)
     whole.change("DELETE /devices/:id/entries/:index/:sub_index", remove_sub_entry)
-    whole.with(http.Options { max_body: 50_000_000 }, large => {
+
+    // Saying where a body of this size is malformed takes a few seconds.
+    whole.with(http.Options { max_body: 50_000_000, cpu: 20s }, large => {
       large.change("POST /devices", import_device)
       large.change("POST /devices/:id/writes", write_batch)
     })
@@ -103,10 +105,10 @@ fn write_batch(_: Engineer, edit tx: Tx, id: Int, batch: Batch) {
   edit_device(edit tx, id, dictionary => dictionary.write_all(batch.writes))
 }
 
-data NewValue is Json { value: Value }
+data NewValue is Json { value: SentValue }
 
 fn write_one(_: Engineer, edit tx: Tx, id: Int, index: PathIndex, sub_index: u8, new: NewValue) {
-  write = Write { index: index.number, sub_index, value: new.value }
+  write = Write { index: index.number, sub_index, sent: new.value }
   edit_device(edit tx, id, dictionary => dictionary.write_all([write]))
 }
 

@@ -28,6 +28,36 @@ pub Value is StandIn {
   }
 }
 
+// A value in a request. A Value is read as a Tree, which saved/ holds it to, and that would build a
+// list or an object at many times its size before refusing it. A Scalar stops at the first byte.
+pub data SentValue { value: Value }
+
+pub type Scalar = number(json.Number) | bool(Bool) | text(Text)
+pub Scalar is Json { tag = :untagged }
+
+pub SentValue is StandIn {
+  As = Scalar
+  rejection = "must be an integer, a boolean or a string"
+
+  fn stand_in(self) -> Scalar {
+    match @value {
+      :integer(n) => :number(json.Number.of(n.text()) else panic("an integer is a JSON number"))
+      :boolean(is_on) => :bool(is_on)
+      :string(text) => :text(text)
+    }
+  }
+
+  fn from_stand_in(take scalar: Scalar) -> SentValue? {
+    tree: json.Tree = match take scalar {
+      :number(number) => :number(number)
+      :bool(is_on) => :bool(is_on)
+      :text(text) => :text(text)
+    }
+
+    SentValue { value: try Value.from_stand_in(tree) }
+  }
+}
+
 type Domain = integers(lowest: i128, highest: i128) | booleans | strings
 
 pub table Type | domain: Domain {

@@ -33,6 +33,7 @@ test "a string has up to 255 bytes, and no NUL" {
 
 test "a value reads back from its JSON" (value: Value) {
   expect json.decode<Value>(json.encode(value)) == value
+  expect json.decode<SentValue>(" {json.encode(value)} ").value == value
 }
 
 test "JSON keeps every digit of a 64-bit integer" {
@@ -41,6 +42,6 @@ test "JSON keeps every digit of a 64-bit integer" {
 }
 
 test "JSON that isn't an integer, a boolean or a string isn't rounded into one" {
-  expect json.try_decode<Value>(each("1.5", "1.0", "1e2", "null", "[1]", `{}`, "9".repeat(40)))
-    is none
+  text = each("1.5", "1.0", "1e2", "null", "[1]", `{}`, "9".repeat(40))
+  expect json.try_decode<Value>(text) is none and json.try_decode<SentValue>(text) is none
 }

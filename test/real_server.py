@@ -90,7 +90,8 @@ def try_full_dictionary(width):
 def try_long_list_as_value():
     device = import_device("Listed", [entry(1, [sub_entry(1, "uint8", 0)])])
     long_list = b"[" + b"0," * 24_000_000 + b"0]"
-    call(400, "POST", f"{device}/writes", b'{"writes": [{"index": 1, "sub_index": 1, "value": %b}]}' % long_list)
+    body = b'{"writes": [{"index": 1, "sub_index": 1, "value": %b}]}' % long_list
+    call(400, "POST", f"{device}/writes", body)
 
 
 def with_each_part_replaced(part):
