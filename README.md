@@ -59,7 +59,7 @@ These hold for every call that returns, from the parsed request and the loaded d
 - **Adding and removing.** A sub-entry is added exactly when its entry is writable, its sub-index is free and isn't zero, its value fits, and the dictionary has room. One is removed exactly when its entry is writable, it's there, and it isn't zero. Nothing else changes but the count, and a refusal changes nothing.
 - **Reading.** A sub-entry is read with its name, type and value, except that a write-only one has no value. A whole entry is read as sub-entry zero and then each of the others, once and in order, so sub-entry zero is the number of rows after it. The sheet is made from those same lists.
 - **Write-only values.** If two dictionaries differ only in those, each entry and sub-entry reads the same in both. A batch, an addition or a removal gets the same answer from both, and they still differ only in those values afterward.
-- **Roles.** Every route that writes asks for an engineer.
+- **Roles.** Every route asks its caller to sign in, and every route that writes asks for an engineer.
 
 ### Where the proofs stop
 - The first and third points cover any route that's added, since the compiler checks that dictionaries are only written through the function that has those claims. The points on batches, adding and removing are about one function each, and that the routes call them rightly is tested.

@@ -28,6 +28,9 @@ claim never uses Db.read except [
 // Only staff can call a route that writes, and `staff_role` below makes those the engineers.
 claim before http.Router.adds(_, route, _) { route.entry is :staff or not route.writes }
 
+// No route is open to a stranger.
+claim before http.Router.adds(_, route, _) { route.entry is :staff | :credential }
+
 fn main() {
   system.private_file_modes()
   host = settings.host("HOST") else "127.0.0.1"

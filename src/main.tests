@@ -4,6 +4,7 @@ import json
 import keys { FakeKeys }
 import sql
 import tasks
+import server/access_test { Customer }
 import server/db { Schema }
 import server/scenarios {
   Reply, TestClient, anonymous, as_user, becomes_true, checkpoint, kill, start, start_command,
@@ -121,6 +122,25 @@ test "only engineers import" {
   })
 }
 
+// One team shares every device, so this is about roles. It covers any route that's added.
+test "a tool changes nothing and gets no sheet, and a made-up token gets nowhere" {
+  set_time_limit(5m)
+  access_test.run(with_server, set_up_team, [:shared("/*")], read_rows: test_db.rows)
+}
+
+fn set_up_team(name: Str) -> Customer {
+  (ann, device) = (engineer(), import_drive(name))
+  expect push(ann, device, [(8192, 1, "900")]).status() == 204
+  expect ann.put("{device}/entries/8192/1", `{"value": 1}`).status() == 204
+  expect add_byte(ann, "{device}/entries/8192", 4).status() == 204
+  expect ann.delete("{device}/entries/8192/4").status() == 204
+  Customer {
+    people: [ann, tool()],
+    refused: [(tool(), "POST PUT DELETE /*"), (tool(), "GET /devices/:id/sheet.csv")],
+    never_changes: [([tool()], "select * from entry"), ([tool()], "select * from device")],
+  }
+}
+
 // Returns the JSON of the value at an address such as "8192/1".
 fn value_at(device: Str, address: Str) -> Text {
   tool().get("{device}/entries/{address}").json_at("value")
@@ -146,6 +166,7 @@ test "a whole entry is read in order, from sub-entry zero" {
     expect ramp.int_at("index") == 8192 and ramp.text_at("name") == "Ramp"
     expect ramp.text_at("rights") == "read_write" and ramp.int_at("sub_entries.size") == 5
     expect List.filled_by(5, i => ramp.int_at("sub_entries.{i}.sub_index")) == [0, 1, 2, 3, 5]
+    expect anonymous().get("/devices/1/entries/0x2000").status() == 401
   })
 }
 
