@@ -63,7 +63,7 @@ These hold for every call that returns, from the parsed request and the loaded d
 
 ### Where the proofs stop
 - The first and third points cover any route that's added, since the compiler checks that dictionaries are only written through the function that has those claims. The points on batches, adding and removing are about one function each, and that the routes call them rightly is tested.
-- The compiler also checks that only src/storage.stet reads the database. Its reads give a handler only what may be shown. But a route that changes a dictionary is handed all of it, so a new kind of change needs its own proof in src/privacy.stet.
+- The compiler also checks that only src/storage.stet reads the database. It gives a handler only what may be shown, and makes a change only through `Dictionary.apply`, so the point on write-only values covers any kind of change that's added there. That storage itself lets nothing else out is only tested.
 - Nothing is proved or tested of how long a reply takes. Write-only values are stored unencrypted, so whoever can read the database can read them.
 - For a day, a retry under an `Idempotency-Key` is compared with that engineer's first request. So with their token and that key, one can confirm a guess at what they sent. Other callers can't.
 

@@ -227,6 +227,22 @@ pub fn Dictionary.remove_sub_entry(edit self, index: u16, sub_index: u8) {
   entry.remove(sub_index) catch reason { fail Refusal { index, sub_index, reason } }
 }
 
+// ## Any change
+
+// All that a route can do to an imported device. The proof in privacy.stet covers each case.
+pub type Change =
+  | writes(List<Write>)
+  | add(index: u16, new: NewSubEntry)
+  | remove(index: u16, sub_index: u8)
+
+pub fn Dictionary.apply(edit self, change: Change) {
+  match change {
+    :writes(writes) => @write_all(writes)
+    :add(index, new) => @add_sub_entry(index, new)
+    :remove(index, sub_index) => @remove_sub_entry(index, sub_index)
+  }
+}
+
 // ## Terms for the claims
 // These are written apart from the code, so that a mistake in one isn't also in the other.
 

@@ -40,9 +40,23 @@ pub proof fn reads_agree(a: Entry, b: Entry, index: u16, sub_index: u8) {
   )
 }
 
-// There's one of these for each change that a route can make to an imported device.
+// `apply` is all that storage lets a handler do to an imported device.
+pub fn changes_agree(edit a: Dictionary, edit b: Dictionary, change: Change) -> Bool fails nothing {
+  proved require are_alike(a, b)
+  claim result
+  claim are_alike(a, b)
 
-pub fn batches_agree(edit a: Dictionary, edit b: Dictionary, writes: [Write]) -> Bool
+  // Without this, a new case could pass by doing nothing.
+  claim answers_agree(change: change) returned true
+
+  match change {
+    :writes(writes) => batches_agree(edit a, edit b, writes)
+    :add(index, new) => additions_agree(edit a, edit b, index, new)
+    :remove(index, sub_index) => removals_agree(edit a, edit b, index, sub_index)
+  }
+}
+
+fn batches_agree(edit a: Dictionary, edit b: Dictionary, writes: List<Write>) -> Bool
     fails nothing {
   proved require are_alike(a, b)
   claim result
@@ -70,7 +84,7 @@ pub fn batches_agree(edit a: Dictionary, edit b: Dictionary, writes: [Write]) ->
     )
   }
 
-  is_same = refusal_from(() => a.write_all(writes)) == refusal_from(() => b.write_all(writes))
+  is_same = answers_agree(edit a, edit b, :writes(writes))
 
   // The batch's claims go by address, so compare the two that way first.
   prove every index: u16, sub_index: u8 {
@@ -109,7 +123,7 @@ proof fn writes_keep_alike(a: SubEntry?, b: SubEntry?, index: u16, sub_index: u8
   }
 }
 
-pub fn additions_agree(edit a: Dictionary, edit b: Dictionary, index: u16, new: NewSubEntry) -> Bool
+fn additions_agree(edit a: Dictionary, edit b: Dictionary, index: u16, new: NewSubEntry) -> Bool
     fails nothing {
   proved require are_alike(a, b)
   claim result
@@ -121,17 +135,21 @@ pub fn additions_agree(edit a: Dictionary, edit b: Dictionary, index: u16, new: 
   prove maps.sum(a.entries, entry => 1 + Int(entry.sub_zero))
     == maps.sum(b.entries, entry => 1 + Int(entry.sub_zero))
 
-  refusal_from(() => a.add_sub_entry(index, new)) == refusal_from(() => b.add_sub_entry(index, new))
+  answers_agree(edit a, edit b, :add(index, new))
 }
 
-pub fn removals_agree(edit a: Dictionary, edit b: Dictionary, index: u16, sub_index: u8) -> Bool
+fn removals_agree(edit a: Dictionary, edit b: Dictionary, index: u16, sub_index: u8) -> Bool
     fails nothing {
   proved require are_alike(a, b)
   claim result
   claim are_alike(a, b)
 
-  refusal_from(() => a.remove_sub_entry(index, sub_index))
-    == refusal_from(() => b.remove_sub_entry(index, sub_index))
+  answers_agree(edit a, edit b, :remove(index, sub_index))
+}
+
+// Makes the change to both, and returns whether they got the same answer.
+fn answers_agree(edit a: Dictionary, edit b: Dictionary, change: Change) -> Bool {
+  refusal_from(() => a.apply(change)) == refusal_from(() => b.apply(change))
 }
 
 fn refusal_from(change: fn() fails Refusal) -> Refusal? {

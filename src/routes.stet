@@ -7,7 +7,7 @@ import server/owned
 import server/sheets
 import server/verbs { Verbs }
 import ./access { Engineer, EngineerOrTool }
-import ./dictionaries { Dictionary, NewDevice, NewSubEntry, Refusal, Write }
+import ./dictionaries { Change, NewDevice, NewSubEntry, Refusal, Write }
 import ./entries { Listing, Reading, Reason }
 import ./review_sheet
 import ./storage { ListedDevice }
@@ -82,7 +82,7 @@ fn read_sub_entry(_: EngineerOrTool, id: Int, index: PathIndex, sub_index: u8) -
 }
 
 fn download_sheet(_: Engineer, id: Int) -> http.Response {
-  if not storage.has_device(id) { fail no_such_device() }
+  if not storage.has_device(id) { fail storage.no_such_device() }
   var sheet = review_sheet.start()
   storage.each_entry(id, entry => review_sheet.add_entry(edit sheet, entry))
   sheets.download("device-{id}.csv", sheet)
@@ -90,41 +90,32 @@ fn download_sheet(_: Engineer, id: Int) -> http.Response {
 
 // ## Changing
 
-fn edit_device(edit tx: Tx, id: Int, change: pure fn(edit Dictionary) fails Refusal) {
-  storage.update(edit tx, id, dictionary => {
-    if dictionary.device is none { fail no_such_device() }
-    change(edit dictionary)
-  }) catch Refusal(refusal) {
-    fail refused(refusal)
-  }
+fn change_device(edit tx: Tx, id: Int, change: Change) {
+  storage.change_device(edit tx, id, change) catch Refusal(refusal) { fail refused(refusal) }
 }
 
 data Batch is Json { writes: List<Write> }
 
-fn write_batch(_: Engineer, edit tx: Tx, id: Int, batch: Batch) {
-  edit_device(edit tx, id, dictionary => dictionary.write_all(batch.writes))
+fn write_batch(_: Engineer, edit tx: Tx, id: Int, take batch: Batch) {
+  change_device(edit tx, id, :writes(take batch.writes))
 }
 
 data NewValue is Json { value: SentValue }
 
 fn write_one(_: Engineer, edit tx: Tx, id: Int, index: PathIndex, sub_index: u8, new: NewValue) {
   write = Write { index: index.number, sub_index, sent: new.value }
-  edit_device(edit tx, id, dictionary => dictionary.write_all([write]))
+  change_device(edit tx, id, :writes([write]))
 }
 
 fn add_sub_entry(_: Engineer, edit tx: Tx, id: Int, index: PathIndex, new: NewSubEntry) {
-  edit_device(edit tx, id, dictionary => dictionary.add_sub_entry(index.number, new))
+  change_device(edit tx, id, :add(index.number, new))
 }
 
 fn remove_sub_entry(_: Engineer, edit tx: Tx, id: Int, index: PathIndex, sub_index: u8) {
-  edit_device(edit tx, id, dictionary => dictionary.remove_sub_entry(index.number, sub_index))
+  change_device(edit tx, id, :remove(index.number, sub_index))
 }
 
 // ## Refusals
-
-fn no_such_device() -> error.Error {
-  error.new(404, "there's no such device", code: "no_such_device")
-}
 
 table explain(reason: Reason) -> (u16, Literal) {
   :no_such_entry     => (404, "there's no such entry")

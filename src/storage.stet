@@ -1,11 +1,12 @@
 // Loads and saves dictionaries. Every write goes through `update`, so its rules cover every route.
-// No read returns an Entry, only what may be shown of one, so no reply can use a write-only value.
+// A handler is never given an Entry, only what may be shown of one, so no reply can use a
+// write-only value.
 import error
 import json { Json }
 import sql { Row }
 import server/db { Tx }
 import server/db_group
-import ./dictionaries { Dictionary, NewDevice, Refusal }
+import ./dictionaries { Change, Dictionary, NewDevice, Refusal }
 import ./entries { Entry, Listing, Reading }
 
 fn declare_tables(edit dictionary: Dictionary, edit tables: db_group.Tables) {
@@ -49,7 +50,7 @@ fn keep_rules(
 
 // Locks the device's dictionary, and saves what `change` does to it. If that fails, nothing is
 // saved.
-pub fn update(
+fn update(
   edit tx: Tx,
   device_id: Int,
   change: pure fn(edit Dictionary) fails Refusal | error.Error,
@@ -81,6 +82,17 @@ pub fn import_device(edit tx: Tx, new: NewDevice) -> Int {
   }
 
   device_id
+}
+
+pub fn no_such_device() -> error.Error {
+  error.new(404, "there's no such device", code: "no_such_device")
+}
+
+pub fn change_device(edit tx: Tx, device_id: Int, change: Change) {
+  update(edit tx, device_id, dictionary => {
+    if dictionary.device is none { fail no_such_device() }
+    dictionary.apply(change)
+  })
 }
 
 pub data ListedDevice is Json, Row { id: Int, name: Text }
