@@ -28,4 +28,4 @@
 - Reading an entry of a device that doesn't exist gets `no_such_entry`.
 - The sheet is in order of index and sub-index, and shows one moment. It puts a `'` before a cell that a spreadsheet could run as a formula or alter, such as a number of more than 11 characters.
 - Every engineer may change every device. A token that's listed for both an engineer and a tool counts as a tool's.
-- If another program has stored a repeated sub-index, or one outside 1 to 255, the upgrade that starts to refuse those stops at startup until that row is repaired.
+- If another program has stored a repeated sub-index, or one outside 1 to 255, the upgrade that starts to refuse those stops at startup until that row is repaired. A constant or read-only row can only be repaired between `alter table entry disable trigger user` and `alter table entry enable trigger user`, in one transaction.

@@ -547,6 +547,43 @@ test "a list that got past the first release's check stops the upgrade, until it
   )
 }
 
+test "such a list in a constant entry is repaired with the table's triggers off" {
+  inserts: [Sql] = [
+    "insert into device (name) values ('Drive')",
+    """
+      insert into entry values (1, 4096, 'Type', 'constant', 1,
+        '[[0, \{"name": "Step", "type": "uint8", "value": 9}]]')
+      """,
+  ]
+  test_db.run(
+    main,
+    database.Migrations.steps[..8],
+    autostart: false,
+    settings: token_settings,
+    inserts: inserts,
+    () => {
+      expect start_command("").wait_for_exit(10s) == 2
+      with db.Pool = db.new_pool(), db.Db = test_db.of_scene() {
+        expect db.transaction(tx => repair_first_sub_index(edit tx)) fails
+        db.transaction(tx => {
+          tx.execute("alter table entry disable trigger user")
+          repair_first_sub_index(edit tx)
+          tx.execute("alter table entry enable trigger user")
+        })
+
+        start([])
+        expect becomes_true(10s, () => tool().get("/devices").end is :status(200))
+        expect value_at("/devices/1", "4096/1") == "9"
+        expect db.transaction(tx => tx.execute("delete from entry")) fails
+      }
+    },
+  )
+}
+
+fn repair_first_sub_index(edit tx: db.Tx) {
+  tx.execute("update entry set sub_entries = jsonb_set(sub_entries, array['0', '0'], '1')")
+}
+
 // Most changes that are drawn get refused, so `fair_batch` and `fair_add` adjust theirs to pass.
 type Action =
   | batch(List<model.Write>)
