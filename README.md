@@ -51,7 +51,7 @@ A refusal looks like `{"error": "index 8192, sub-index 1: the value doesn't fit 
 
 ## What's proved, and what isn't
 ### Proved
-These hold for every call that returns, from the parsed request and the loaded dictionary up to the value that's saved or shown. A call that panics gets 500 and saves nothing.
+These hold for every call that returns, of the code that builds, changes and reads a dictionary in memory. A call that panics gets 500 and saves nothing.
 - **Counts and types.** After an import, each sub-entry zero is the count of its entry's other sub-entries, and each value fits its type. Every change keeps that so.
 - **Imports.** The dictionary has every name, right, type and value that was sent, and nothing else. Its entries are accepted exactly when no address is repeated, no sub-index is zero, each value fits, and there are at most 20,000 sub-entries.
 - **After the import,** no change alters a constant or read-only entry, adds or removes an entry, gives one other rights, or renames an entry or the device.
@@ -62,10 +62,10 @@ These hold for every call that returns, from the parsed request and the loaded d
 - **Roles.** Every route asks its caller to sign in, and every route that writes asks for an engineer.
 
 ### Where the proofs stop
-- The first and third points cover any route that's added, since the compiler checks that dictionaries are only written through the function that has those claims. The points on batches, adding and removing are about one function each, and that the routes call them rightly is tested.
+- The first and third points cover any route that's added, since the compiler checks that dictionaries are only written through the function that has those claims. The points on imports, batches, adding, removing and reading are about one function each. That the routes and storage call them rightly, and save or send just what they give, is only tested.
 - The compiler also checks that only src/storage.stet reads the database. It gives a handler only what may be shown, and makes a change only through `Dictionary.apply`, so the point on write-only values covers any kind of change that's added there. That storage itself lets nothing else out is only tested.
-- Nothing is proved or tested of how long a reply takes. Write-only values are stored unencrypted, so whoever can read the database can read them.
-- For a day, a retry under an `Idempotency-Key` is compared with that engineer's first request. So with their token and that key, one can confirm a guess at what they sent. Other callers can't.
+- Nothing is proved or tested of what a reply's timing gives away. Writing the value that's already there is a little quicker, though a wrong guess overwrites it. Write-only values are stored unencrypted, so whoever can read the database can read them.
+- For a day, a retry under an `Idempotency-Key` is compared with that engineer's first request. So with their token and that key, one can test any number of guesses at what they sent, and find a PIN in minutes. Other callers can't.
 
 ### Checked at run time
 The service checks a dictionary's counts and types again each time that it saves one.
@@ -75,6 +75,7 @@ Postgres checks two things on each write, from any program that leaves its const
 ### Only tested
 - Reading a request, saving and loading, and writing the JSON and the sheet. A plain model is compared with the server after generated imports and changes.
 - That no reply's bytes depend on a write-only value. Every route is called on two servers whose secrets differ. Another test looks for a secret in the log.
-- A crash during a batch, retries, and changes at the same time.
+- A crash during a batch, and retries.
+- That changes at the same time are answered and saved as if they had taken turns.
 - Sign-in, which tokens are engineers', and that only engineers get the sheet.
-- That no two devices have the same name, and the time that the largest dictionaries take.
+- That no two devices have the same name, that the largest dictionaries work, and that a large malformed body gets 400.
