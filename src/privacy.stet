@@ -144,7 +144,15 @@ fn removals_agree(edit a: Dictionary, edit b: Dictionary, index: u16, sub_index:
   claim result
   claim are_alike(a, b)
 
-  answers_agree(edit a, edit b, :remove(index, sub_index))
+  is_same = answers_agree(edit a, edit b, :remove(index, sub_index))
+
+  // Only the entry that's named can have changed.
+  prove a.entries.keys() == b.entries.keys()
+  prove if a.entries.get(index) is some(entry) {
+    b.entries.get(index) is some(other) and entries_are_alike(entry, other)
+  }
+
+  is_same
 }
 
 // Makes the change to both, and returns whether they got the same answer.
