@@ -39,7 +39,7 @@ An HTTP service that keeps field devices' parameter dictionaries in Postgres. A 
 - Rights are `constant`, `read_only`, `read_write` or `write_only`.
 - Types are `int8`, `int16`, `int32`, `int64`, `uint8`, `uint16`, `uint32`, `uint64`, `boolean` or `string`.
 - An index in a path may be decimal, or hex after `0x`. In JSON it's a number.
-- A change that works gets 204, or 201 for an import. To retry one safely, send the same `Idempotency-Key` header each time.
+- A change that works gets 204, or 201 for an import. To retry one safely, send the same `Idempotency-Key` header each time. Make each key long and random, as `openssl rand -hex 16` does, since a key that can be guessed can give away a write-only value that was sent under it.
 
 A refusal looks like `{"error": "index 8192, sub-index 1: the value doesn't fit the declared type", "code": "does_not_fit"}`. A malformed body gets 400.
 
