@@ -71,5 +71,23 @@ pub Migrations is db.Schema {
       "validate_sub_indexes_are_counted",
       "alter table entry validate constraint sub_indexes_are_counted",
     ).ignorable(),
+
+    // A baseline is one row, so nothing can be added to it later.
+    db.step(
+      "create_baseline",
+      """
+        create table baseline (
+          device_id bigint not null references device,
+          id bigserial,
+          name text not null,
+          saved_by text not null,
+          saved_at timestamptz not null,
+          content jsonb not null,
+          primary key (device_id, id),
+          unique (device_id, name))
+        """,
+    ).ignorable(),
+    db_rules.on_update("baseline_is_unchanged", "baseline", "false").ignorable(),
+    db_rules.on_delete("baseline_is_kept", "baseline", "false").ignorable(),
   ]
 }

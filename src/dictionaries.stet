@@ -1,5 +1,5 @@
 // A device's whole dictionary, as one value.
-part privacy
+part baselines, privacy
 
 import json { Json }
 import maps

@@ -12,8 +12,9 @@ import ./database
 import ./routes
 import ./storage
 
-// Nothing else writes to the database, so nothing gets around the rules that it keeps.
-claim never uses Db.write except [storage.update]
+// Nothing else writes to the database, so nothing gets around the rules that `update` keeps. The
+// other is one statement, which only adds a baseline.
+claim never uses Db.write except [storage.update, storage.insert_baseline]
 
 // Nothing else reads it. These keep write-only values to themselves, so check that of any new one.
 claim never uses Db.read except [
@@ -23,6 +24,7 @@ claim never uses Db.read except [
   storage.read_entry,
   storage.read_sub_entry,
   storage.each_entry,
+  storage.list_baselines,
 ]
 
 // Only staff can call a route that writes, and `staff_role` below makes those the engineers.

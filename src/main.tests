@@ -7,7 +7,8 @@ import tasks
 import server/access_test { Customer }
 import server/db { Schema }
 import server/scenarios {
-  Reply, TestClient, anonymous, as_user, becomes_true, checkpoint, kill, start, start_command,
+  Reply, TestClient, anonymous, as_user, becomes_true, checkpoint, kill, move_clock, start,
+  start_command,
 }
 import server/test_db
 import server/two_worlds
@@ -123,7 +124,7 @@ test "only engineers import" {
 }
 
 // One team shares every device, so this is about roles. It covers any route that's added.
-test "a tool changes nothing and gets no sheet, and a made-up token gets nowhere" {
+test "a tool changes nothing and gets no sheet or baseline, and a made-up token gets nowhere" {
   set_time_limit(5m)
   access_test.run(with_server, set_up_team, [:shared("/*")], read_rows: test_db.rows)
 }
@@ -134,10 +135,19 @@ fn set_up_team(name: Str) -> Customer {
   expect ann.put("{device}/entries/8192/1", `{"value": 1}`).status() == 204
   expect add_byte(ann, "{device}/entries/8192", 4).status() == 204
   expect ann.delete("{device}/entries/8192/4").status() == 204
+  expect save(ann, device, "Week 2").status() == 201
   Customer {
     people: [ann, tool()],
-    refused: [(tool(), "POST PUT DELETE /*"), (tool(), "GET /devices/:id/sheet.csv")],
-    never_changes: [([tool()], "select * from entry"), ([tool()], "select * from device")],
+    refused: [
+      (tool(), "POST PUT DELETE /*"),
+      (tool(), "GET /devices/:id/sheet.csv"),
+      (tool(), "GET /devices/:id/baselines/*"),
+    ],
+    never_changes: [
+      ([tool()], "select * from entry"),
+      ([tool()], "select * from device"),
+      ([tool()], "select * from baseline"),
+    ],
   }
 }
 
@@ -583,6 +593,119 @@ test "such a list in a constant entry is repaired with the table's triggers off"
 fn repair_first_sub_index(edit tx: db.Tx) {
   tx.execute("update entry set sub_entries = jsonb_set(sub_entries, array['0', '0'], '1')")
 }
+
+// ## Baselines
+
+const line_drive: Str = `
+  {"name": "Drive", "entries": [
+    {"index": 4096, "name": "Device type", "rights": "constant", "sub_entries": [
+      {"sub_index": 1, "name": "Profile", "type": "uint32", "value": 402}]},
+    {"index": 8192, "name": "Ramp", "rights": "read_write", "sub_entries": [
+      {"sub_index": 1, "name": "Speed", "type": "uint16", "value": 1500},
+      {"sub_index": 2, "name": "Enabled", "type": "boolean", "value": true},
+      {"sub_index": 3, "name": "Label", "type": "string", "value": "Line A"}]},
+    {"index": 8448, "name": "Access", "rights": "write_only", "sub_entries": [
+      {"sub_index": 1, "name": "PIN", "type": "uint16", "value": 4711}]}]}
+  `
+
+// Returns the device's path.
+fn import_line_drive() -> Text {
+  "/devices/{engineer().post("/devices", line_drive).int_at("id")}"
+}
+
+fn save(by: TestClient, device: Str, name: Str) -> Reply {
+  by.post("{device}/baselines", json.object().put("name", name).finish())
+}
+
+// Returns the first page, with an item such as "Week 2 by bo" for each baseline.
+fn listed_baselines(device: Str) -> List<Text> {
+  page = engineer().get("{device}/baselines")
+  List.filled_by(page.int_at("items.size"), at => {
+    "{page.text_at("items.{at}.name")} by {page.text_at("items.{at}.saved_by")}"
+  })
+}
+
+fn stored_baselines() -> List<List<Text?>> { test_db.rows("select * from baseline order by id") }
+
+test "a device's baselines are listed oldest first, with who saved each and when" {
+  with_server(() => {
+    (device, other) = (import_line_drive(), import_drive("Spare"))
+    move_clock(24h)
+    before = Clock.now()
+    id = save(client("bo"), device, "Week 2").int_at("id")
+    after = Clock.now()
+    expect save(engineer(), other, "Week 2").status() == 201
+    expect save(engineer(), device, "A trial").status() == 201
+    expect listed_baselines(device) == ["Week 2 by bo", "A trial by ann"]
+
+    page = engineer().get("{device}/baselines")
+    expect page.int_at("items.0.id") == id and page.text_at("items.0.saved_at").ends_with("Z")
+    expect before <= json.decode<Moment>(page.json_at("items.0.saved_at")) <= after
+    expect refusal(engineer().get("/devices/99/baselines")) == "404 no_such_device"
+  })
+}
+
+test "baselines are listed 100 at a time" {
+  set_time_limit(2m)
+  with_server(() => {
+    device = import_line_drive()
+    for week in 1..=102 {
+      expect save(engineer(), device, "Week {week}").status() == 201
+    }
+
+    first = engineer().get("{device}/baselines")
+    expect first.int_at("items.size") == 100
+    rest = engineer().get("{device}/baselines?after={first.text_at("next")}")
+    expect rest.int_at("items.size") == 2 and rest.text_at("items.1.name") == "Week 102"
+  })
+}
+
+test "a baseline needs a device, and a good name that the device's others don't have" {
+  with_server(() => {
+    device = import_line_drive()
+    expect save(client("bo"), device, "Week 2").status() == 201
+    before = stored_baselines()
+    expect push(engineer(), device, [(8192, 1, "900")]).status() == 204
+    expect refusal(save(engineer(), device, "Week 2")) == "409 name_taken"
+    expect refusal(save(engineer(), "/devices/99", "Week 3")) == "404 no_such_device"
+    for name in ["", "a\0", "é".repeat(101)] {
+      expect save(engineer(), device, name).status() == 400
+    }
+
+    expect stored_baselines() == before
+    expect save(engineer(), device, "é".repeat(100)).status() == 201
+  })
+}
+
+test "a save that's retried under its key gets the same id" {
+  with_server(() => {
+    (device, ann) = (import_line_drive(), engineer().with_header("idempotency-key", "first"))
+    id = save(ann, device, "Week 2").int_at("id")
+    again = save(ann, device, "Week 2")
+    expect again.status() == 201 and again.int_at("id") == id
+  })
+}
+
+test "a baseline holds only read-write entries, and the database refuses to change it" {
+  with_server(() => {
+    expect save(engineer(), import_drive(), "Week 2").status() == 201
+    expect test_db.rows("""
+      select distinct pair ->> 0 from baseline, jsonb_array_elements(content -> 'entries') pair
+      """)
+      == [["8192"]]
+
+    before = stored_baselines()
+    with db.Pool = db.new_pool(), db.Db = test_db.of_scene() {
+      expect db.transaction(tx => tx.execute("update baseline set content = '[]'")) fails
+      expect db.transaction(tx => tx.execute("update baseline set saved_by = 'bo'")) fails
+      expect db.transaction(tx => tx.execute("delete from baseline")) fails
+    }
+
+    expect stored_baselines() == before
+  })
+}
+
+// ## Against the model
 
 // Most changes that are drawn get refused, so `fair_batch` and `fair_add` adjust theirs to pass.
 type Action =

@@ -8,15 +8,16 @@ import server/sheets
 import server/verbs { Verbs }
 import ./access { Engineer, EngineerOrTool }
 import ./dictionaries { Change, NewDevice, NewSubEntry, Refusal, Write }
-import ./entries { Listing, Reading, Reason }
+import ./entries { Listing, Name, Reading, Reason }
 import ./review_sheet
-import ./storage { ListedDevice }
+import ./storage { ListedBaseline, ListedDevice }
 import ./values { SentValue }
 
 pub fn add_routes(edit router: http.Router<Text>) {
   router.read("GET /devices", list_devices)
   router.read("GET /devices/:id/entries/:index", read_entry)
   router.read("GET /devices/:id/entries/:index/:sub_index", read_sub_entry)
+  router.read("GET /devices/:id/baselines", list_baselines)
 
   // These load a whole dictionary, even to change one value, so their limits suit the largest.
   router.with(http.Options { cpu: 5s, memory: 1 << 30 }, whole => {
@@ -24,6 +25,7 @@ pub fn add_routes(edit router: http.Router<Text>) {
     whole.change("PUT /devices/:id/entries/:index/:sub_index", write_one)
     whole.change("POST /devices/:id/entries/:index", add_sub_entry)
     whole.change("DELETE /devices/:id/entries/:index/:sub_index", remove_sub_entry)
+    whole.change("POST /devices/:id/baselines", save_baseline)
 
     // Saying where a body of this size is malformed takes a few seconds.
     whole.with(http.Options { max_body: 50_000_000, cpu: 20s }, large => {
@@ -113,6 +115,19 @@ fn add_sub_entry(_: Engineer, edit tx: Tx, id: Int, index: PathIndex, new: NewSu
 
 fn remove_sub_entry(_: Engineer, edit tx: Tx, id: Int, index: PathIndex, sub_index: u8) {
   change_device(edit tx, id, :remove(index.number, sub_index))
+}
+
+// ## Baselines
+
+data NewBaseline is Json { name: Name }
+data SavedBaseline is Json { id: Int }
+
+fn save_baseline(by: Engineer, edit tx: Tx, id: Int, new: NewBaseline) -> Created<SavedBaseline> {
+  Created(SavedBaseline { id: storage.save_baseline(edit tx, id, new.name, by.id) })
+}
+
+fn list_baselines(_: Engineer, id: Int, paging: owned.Wanted<100>) -> Page<ListedBaseline> {
+  storage.list_baselines(id, paging.page())
 }
 
 // ## Refusals

@@ -1,13 +1,13 @@
-// Loads and saves dictionaries. Every write goes through `update`, so its rules cover every route.
-// A handler is never given an Entry, only what may be shown of one, so no reply can use a
-// write-only value.
+// Loads and saves dictionaries and their baselines. Every write to a dictionary goes through
+// `update`, so its rules cover every route. A handler is never given an Entry, only what may be
+// shown of one, so no reply can use a write-only value.
 import error
 import json { Json }
 import sql { Row }
 import server/db { Tx }
 import server/db_group
-import ./dictionaries { Change, Dictionary, NewDevice, Refusal }
-import ./entries { Entry, Listing, Reading }
+import ./dictionaries { Baseline, Change, Dictionary, NewDevice, Refusal }
+import ./entries { Entry, Listing, Name, Reading }
 
 fn declare_tables(edit dictionary: Dictionary, edit tables: db_group.Tables) {
   tables.row("device (id)", edit dictionary.device)
@@ -15,9 +15,9 @@ fn declare_tables(edit dictionary: Dictionary, edit tables: db_group.Tables) {
 }
 
 // These claims are proved for each change that the program passes.
-fn keep_rules(
+fn keep_rules<E>(
   edit dictionary: Dictionary,
-  change: pure fn(edit Dictionary) fails Refusal | error.Error,
+  change: pure fn(edit Dictionary) fails E | error.Error,
 ) {
   // Each sub-entry zero is its entry's count, and each value fits its type.
   claim if succeeds and (old dictionary).is_valid() { dictionary.is_valid() }
@@ -48,14 +48,14 @@ fn keep_rules(
   change(edit dictionary)
 }
 
-// Locks the device's dictionary, and saves what `change` does to it. If that fails, nothing is
-// saved.
-fn update(
+// Locks the device's dictionary until the transaction ends, saves what `change` does to it, and
+// returns it. If `change` fails, nothing is saved.
+fn update<E>(
   edit tx: Tx,
   device_id: Int,
-  change: pure fn(edit Dictionary) fails Refusal | error.Error,
-) {
-  _ = db_group.update(
+  change: pure fn(edit Dictionary) fails E | error.Error,
+) -> Dictionary {
+  (_, saved) = db_group.update(
     edit tx,
     db_group.key(["{device_id}"]),
     Dictionary {},
@@ -63,6 +63,7 @@ fn update(
     Dictionary.is_valid,
     dictionary => keep_rules(edit dictionary, change),
   )
+  saved
 }
 
 // Returns the new device's id.
@@ -71,7 +72,7 @@ pub fn import_device(edit tx: Tx, new: NewDevice) -> Int {
 
   // Only the unique key can tell that a name is taken, since another import may not have committed
   // yet. Outside a savepoint, the database's own refusal would be the reply, even if it's caught.
-  tx.savepoint(nested => update(edit nested, device_id, dictionary => {
+  _ = tx.savepoint(nested => update(edit nested, device_id, dictionary => {
     if dictionary.device is not none or not dictionary.entries.is_empty() {
       panic("a new id has no rows yet")
     }
@@ -89,7 +90,7 @@ pub fn no_such_device() -> error.Error {
 }
 
 pub fn change_device(edit tx: Tx, device_id: Int, change: Change) {
-  update(edit tx, device_id, dictionary => {
+  _ = update(edit tx, device_id, dictionary => {
     if dictionary.device is none { fail no_such_device() }
     dictionary.apply(change)
   })
@@ -131,4 +132,41 @@ pub fn each_entry(device_id: Int, visit: fn(Listing)) {
       for row in rows { visit(row.entry.listing(row.index)) }
     },
   )
+}
+
+// ## Baselines
+
+// Returns the new baseline's id. The caller has to hold the dictionary's lock, so that a device's
+// baselines are numbered and dated in the order of what they hold. `now()` is from before the lock.
+fn insert_baseline(
+  edit tx: Tx,
+  device_id: Int,
+  name: Name,
+  saved_by: Str,
+  take baseline: Baseline,
+) -> Int {
+  tx.execute_one<Int>("""
+    insert into baseline (device_id, name, saved_by, saved_at, content)
+    values ({device_id}, {name}, {saved_by}, clock_timestamp(), {json.AsText(baseline)})
+    on conflict (device_id, name) do nothing returning id
+    """)
+    else fail error.conflict("another of this device's baselines has that name", code: "name_taken")
+}
+
+// Returns the new baseline's id.
+pub fn save_baseline(edit tx: Tx, device_id: Int, name: Name, saved_by: Str) -> Int {
+  locked = update(edit tx, device_id, dictionary => {
+    if dictionary.device is none { fail no_such_device() }
+  })
+
+  insert_baseline(edit tx, device_id, name, saved_by, locked.baseline())
+}
+
+pub data ListedBaseline is Json, Row { id: Int, name: Text, saved_by: Text, saved_at: Moment }
+
+pub fn list_baselines(device_id: Int, wanted: db.PageRequest) -> db.Page<ListedBaseline> {
+  if not has_device(device_id) { fail no_such_device() }
+  baselines: sql.Rows<ListedBaseline> =
+    "select id, name, saved_by, saved_at from baseline where device_id = {device_id}"
+  db.page<ListedBaseline>(baselines, "id", wanted)
 }
