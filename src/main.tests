@@ -112,6 +112,7 @@ test "an import with a fault says where it is, and saves nothing" {
     }
 
     expect stored_entries().is_empty() and tool().get("/devices").int_at("items.size") == 0
+    expect stored_baselines().is_empty()
   })
 }
 
@@ -636,11 +637,11 @@ test "a device's baselines are listed oldest first, with who saved each and when
     after = Clock.now()
     expect save(engineer(), other, "Week 2").status() == 201
     expect save(engineer(), device, "A trial").status() == 201
-    expect listed_baselines(device) == ["Week 2 by bo", "A trial by ann"]
+    expect listed_baselines(device) == ["As imported by ann", "Week 2 by bo", "A trial by ann"]
 
     page = engineer().get("{device}/baselines")
-    expect page.int_at("items.0.id") == id and page.text_at("items.0.saved_at").ends_with("Z")
-    expect before <= json.decode<Moment>(page.json_at("items.0.saved_at")) <= after
+    expect page.int_at("items.1.id") == id and page.text_at("items.1.saved_at").ends_with("Z")
+    expect before <= json.decode<Moment>(page.json_at("items.1.saved_at")) <= after
     expect refusal(engineer().get("/devices/99/baselines")) == "404 no_such_device"
   })
 }
@@ -649,14 +650,14 @@ test "baselines are listed 100 at a time" {
   set_time_limit(2m)
   with_server(() => {
     device = import_line_drive()
-    for week in 1..=102 {
+    for week in 1..=101 {
       expect save(engineer(), device, "Week {week}").status() == 201
     }
 
     first = engineer().get("{device}/baselines")
     expect first.int_at("items.size") == 100
     rest = engineer().get("{device}/baselines?after={first.text_at("next")}")
-    expect rest.int_at("items.size") == 2 and rest.text_at("items.1.name") == "Week 102"
+    expect rest.int_at("items.size") == 2 and rest.text_at("items.1.name") == "Week 101"
   })
 }
 
@@ -667,6 +668,7 @@ test "a baseline needs a device, and a good name that the device's others don't 
     before = stored_baselines()
     expect push(engineer(), device, [(8192, 1, "900")]).status() == 204
     expect refusal(save(engineer(), device, "Week 2")) == "409 name_taken"
+    expect refusal(save(engineer(), device, "As imported")) == "409 name_taken"
     expect refusal(save(engineer(), "/devices/99", "Week 3")) == "404 no_such_device"
     for name in ["", "a\0", "é".repeat(101)] {
       expect save(engineer(), device, name).status() == 400
@@ -702,6 +704,44 @@ test "a baseline holds only read-write entries, and the database refuses to chan
     }
 
     expect stored_baselines() == before
+  })
+}
+
+test "whatever fails, an import and its baseline are both saved or neither is" {
+  set_time_limit(5m)
+  with_server(() => {
+    reply = simulate(() => client("bo").post("/devices", line_drive))
+    saved = (stored_entries().size, test_db.rows("select name, saved_by from baseline"))
+    expect saved == (3, [["As imported", "bo"]])
+      or (saved == (0, []) and reply.end is not :status(201))
+  })
+}
+
+// Runs the scene on a database from before there were baselines. Device 1 has two read-write values
+// in different entries, both 0.
+fn with_older_device(scene: fn()) {
+  inserts: [Sql] = [
+    "insert into device (name) values ('Drive')",
+    """
+      insert into entry select 1, index, 'Steps', 'read_write', 1,
+        '[[1, \{"name": "Step", "type": "uint8", "value": 0}]]'
+      from generate_series(1, 2) index
+      """,
+  ]
+  test_db.run(
+    main,
+    database.Migrations.steps[..11],
+    settings: token_settings,
+    inserts: inserts,
+    scene,
+  )
+}
+
+test "a device that was imported before there were baselines starts with none" {
+  with_older_device(() => {
+    expect listed_baselines("/devices/1").is_empty()
+    expect save(engineer(), "/devices/1", "As imported").status() == 201
+    expect listed_baselines("/devices/1") == ["As imported by ann"]
   })
 }
 

@@ -60,8 +60,8 @@ fn list_devices(_: EngineerOrTool, paging: owned.Wanted<100>) -> Page<ListedDevi
 
 data Imported is Json { id: Int }
 
-fn import_device(_: Engineer, edit tx: Tx, new: NewDevice) -> Created<Imported> {
-  id = storage.import_device(edit tx, new) catch Refusal(refusal) { fail refused(refusal) }
+fn import_device(by: Engineer, edit tx: Tx, new: NewDevice) -> Created<Imported> {
+  id = storage.import_device(edit tx, new, by.id) catch Refusal(refusal) { fail refused(refusal) }
   Created(Imported { id })
 }
 

@@ -66,13 +66,13 @@ fn update<E>(
   saved
 }
 
-// Returns the new device's id.
-pub fn import_device(edit tx: Tx, new: NewDevice) -> Int {
+// Saves the device with its first baseline, and returns the device's id.
+pub fn import_device(edit tx: Tx, new: NewDevice, imported_by: Str) -> Int {
   device_id = db_group.next_id(edit tx, "device (id)")
 
   // Only the unique key can tell that a name is taken, since another import may not have committed
   // yet. Outside a savepoint, the database's own refusal would be the reply, even if it's caught.
-  _ = tx.savepoint(nested => update(edit nested, device_id, dictionary => {
+  imported = tx.savepoint(nested => update(edit nested, device_id, dictionary => {
     if dictionary.device is not none or not dictionary.entries.is_empty() {
       panic("a new id has no rows yet")
     }
@@ -82,6 +82,7 @@ pub fn import_device(edit tx: Tx, new: NewDevice) -> Int {
     fail error.conflict("another device has that name", code: "name_taken")
   }
 
+  _ = insert_baseline(edit tx, device_id, "As imported", imported_by, imported.baseline())
   device_id
 }
 
