@@ -1,5 +1,5 @@
 // A device's whole dictionary, as one value.
-part baselines, privacy
+part baselines, comparisons, privacy
 
 import json { Json }
 import maps

@@ -130,3 +130,43 @@ test "a full dictionary takes a sub-entry only once another is removed" {
   drive.remove_sub_entry(8, 1)
   drive.add_sub_entry(7, byte(2, 0))
 }
+
+// Each is an index, a sub-index and a kind.
+fn addresses(comparison: Comparison) -> List<Text> {
+  comparison.differences.map(found => "{found.index}/{found.sub_index} {found.change}")
+}
+
+test "differences are in order, from the lowest address to the highest" {
+  var drive = imported([
+    entry(0xffff, :read_write, [byte(255, 1), byte(3, 1)]),
+    entry(9, :write_only, []),
+    entry(0, :read_write, []),
+    entry(2, :write_only, [byte(1, 1)]),
+  ])
+  baseline = drive.baseline()
+  drive.write_all([write(0xffff, 255, 2), write(2, 1, 2)])
+  drive.remove_sub_entry(0xffff, 3)
+  drive.add_sub_entry(0xffff, byte(1, 1))
+  drive.add_sub_entry(0, byte(7, 1))
+  drive.add_sub_entry(9, byte(7, 1))
+  expect addresses(drive.compare(baseline))
+    == ["0/0 changed", "0/7 added", "65535/1 added", "65535/3 removed", "65535/255 changed"]
+  expect drive.compare(baseline).not_compared == [2, 9]
+}
+
+test "a sub-entry that's put back differs only if its name, type or value does" {
+  var drive = one_of_each()
+  baseline = drive.baseline()
+  same = byte(1, 30)
+  for new in [
+    NewSubEntry { ..same, name: "gain" },
+    NewSubEntry { ..same, declared: :int8 },
+    byte(1, 0),
+    same,
+  ] {
+    drive.remove_sub_entry(3, 1)
+    drive.add_sub_entry(3, new)
+    expected: List<Text> = if new == same { [] } else { ["3/1 changed"] }
+    expect addresses(drive.compare(baseline)) == expected
+  }
+}

@@ -91,6 +91,8 @@ pub fn Entry.write(edit self, sub_index: u8, value: Value) {
   target.value = value
 }
 
+pub const sub_zero_name = "Number of sub-entries"
+
 // What a caller may see of a sub-entry. A write-only one has no value.
 pub data Reading { sub_index: u8, name: Text, declared: Type, value: Value? }
 pub Reading is Json { declared as "type" }
@@ -118,12 +120,7 @@ pub fn Entry.read(self, sub_index: u8) -> Reading? {
   }
 
   if sub_index == 0 {
-    return Reading {
-      sub_index,
-      name: "Number of sub-entries",
-      declared: :uint8,
-      value: :integer(@sub_zero),
-    }
+    return Reading { sub_index, name: sub_zero_name, declared: :uint8, value: :integer(@sub_zero) }
   }
 
   found = try @sub_entries.value.get(sub_index)

@@ -25,6 +25,7 @@ claim never uses Db.read except [
   storage.read_sub_entry,
   storage.each_entry,
   storage.list_baselines,
+  storage.compare,
 ]
 
 // Only staff can call a route that writes, and `staff_role` below makes those the engineers.

@@ -459,6 +459,8 @@ test "no reply on any route depends on a write-only value" {
     expect add_byte(bo, entry, 5).status() == 204 and add_byte(tool(), entry, 5).status() == 403
     expect bo.delete("{entry}/5").status() == 204
     expect push(bo, "/devices/1", [(1, 1, `"sesame"`), (1, 2, "0"), (1, 0, "0")]).status() == 422
+    expect save(bo, "/devices/1", "Lock").status() == 201
+    worlds.also_get(["/devices/1/baselines/1/differences"])
     worlds.also_get([entry, "/devices/1/sheet.csv"] + List.filled_by(5, at => "{entry}/{at}"))
   })
 }
@@ -742,6 +744,100 @@ test "a device that was imported before there were baselines starts with none" {
     expect listed_baselines("/devices/1").is_empty()
     expect save(engineer(), "/devices/1", "As imported").status() == 201
     expect listed_baselines("/devices/1") == ["As imported by ann"]
+  })
+}
+
+// Saves a baseline as Bo, and returns its path.
+fn saved(device: Str, name: Str) -> Text {
+  "{device}/baselines/{save(client("bo"), device, name).int_at("id")}"
+}
+
+fn as_imported(device: Str) -> Text {
+  "{device}/baselines/{engineer().get("{device}/baselines").int_at("items.0.id")}"
+}
+
+fn compare(baseline: Str) -> Reply { engineer().get("{baseline}/differences") }
+
+// Returns an item such as "8192/1 changed" for each difference.
+fn differences(baseline: Str) -> List<Text> {
+  reply = compare(baseline)
+  List.filled_by(reply.int_at("differences.size"), at => {
+    item = "differences.{at}"
+    "{reply.int_at("{item}.index")}/{reply.int_at("{item}.sub_index")} {reply.text_at("{item}.change")}"
+  })
+}
+
+fn add_to(entry: Str, sub_index: Int, name: Str, declared: Str, value: Str) {
+  body = "\{\"sub_index\": {sub_index}, \"name\": \"{name}\", \"type\": \"{declared}\", \"value\": {value}}"
+  expect engineer().post(entry, body).status() == 204
+}
+
+// Changes the line drive in every way. Its label ends as it began.
+fn tune(device: Str) {
+  (ann, ramp) = (engineer(), "{device}/entries/8192")
+  expect push(ann, device, [(8192, 1, "900"), (8448, 1, "1234"), (8192, 3, `"Line B"`)]).status()
+    == 204
+  expect push(ann, device, [(8192, 3, `"Line A"`)]).status() == 204
+  expect ann.delete("{ramp}/2").status() == 204
+  add_to(ramp, 4, "Limit", "int8", "-5")
+  add_to(ramp, 5, "Note", "string", `"=A1"`)
+}
+
+test "a comparison has each sub-entry that differs, and names the write-only entries" {
+  with_server(() => {
+    device = import_line_drive()
+    expect compare(as_imported(device)).body == `{"differences":[],"not_compared":[8448]}`
+
+    week_2 = saved(device, "Week 2")
+    tune(device)
+    expect differences(week_2)
+      == ["8192/0 changed", "8192/1 changed", "8192/2 removed", "8192/4 added", "8192/5 added"]
+    reply = compare(week_2)
+    expect reply.json_at("differences.0.before")
+      == `{"name":"Number of sub-entries","type":"uint8","value":3}`
+    expect reply.int_at("differences.0.now.value") == 4
+    expect reply.json_at("differences.1")
+      == `{"index":8192,"sub_index":1,"change":"changed","before":{"name":"Speed","type":"uint16","value":1500},"now":{"name":"Speed","type":"uint16","value":900}}`
+    expect reply.json_at("differences.2")
+      == `{"index":8192,"sub_index":2,"change":"removed","before":{"name":"Enabled","type":"boolean","value":true}}`
+    expect reply.json_at("differences.3")
+      == `{"index":8192,"sub_index":4,"change":"added","now":{"name":"Limit","type":"int8","value":-5}}`
+
+    expect push(engineer(), device, [(8448, 1, "4711")]).status() == 204
+    expect compare(week_2).body == reply.body
+  })
+}
+
+// Calls each route that takes a baseline.
+fn use_baseline(by: TestClient, baseline: Str) -> List<Reply> { [by.get("{baseline}/differences")] }
+
+test "a baseline is only found under its own device" {
+  with_server(() => {
+    (device, other) = (import_line_drive(), import_drive("Spare"))
+    id = save(engineer(), other, "Week 2").int_at("id")
+    before = stored_entries()
+    cases: List<(Text, Str)> = [
+      ("{device}/baselines/{id}", "404 no_such_baseline"),
+      ("{device}/baselines/99", "404 no_such_baseline"),
+      ("/devices/99/baselines/{id}", "404 no_such_device"),
+      ("/devices/99/baselines/99", "404 no_such_device"),
+    ]
+    for (path, expected) in cases {
+      for reply in use_baseline(engineer(), path) { expect refusal(reply) == expected }
+    }
+
+    expect stored_entries() == before
+  })
+}
+
+test "only engineers use baselines" {
+  with_server(() => {
+    device = import_line_drive()
+    for (by, status) in [(tool(), 403), (anonymous(), 401)] {
+      expect save(by, device, "Week 2").status() == status
+      expect by.get("{device}/baselines").status() == status
+      for reply in use_baseline(by, as_imported(device)) { expect reply.status() == status }
+    }
   })
 }
 

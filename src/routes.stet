@@ -7,7 +7,7 @@ import server/owned
 import server/sheets
 import server/verbs { Verbs }
 import ./access { Engineer, EngineerOrTool }
-import ./dictionaries { Change, NewDevice, NewSubEntry, Refusal, Write }
+import ./dictionaries { Change, Comparison, NewDevice, NewSubEntry, Refusal, Write }
 import ./entries { Listing, Name, Reading, Reason }
 import ./review_sheet
 import ./storage { ListedBaseline, ListedDevice }
@@ -22,6 +22,7 @@ pub fn add_routes(edit router: http.Router<Text>) {
   // These load a whole dictionary, even to change one value, so their limits suit the largest.
   router.with(http.Options { cpu: 5s, memory: 1 << 30 }, whole => {
     whole.read("GET /devices/:id/sheet.csv", download_sheet)
+    whole.read("GET /devices/:id/baselines/:baseline/differences", read_differences)
     whole.change("PUT /devices/:id/entries/:index/:sub_index", write_one)
     whole.change("POST /devices/:id/entries/:index", add_sub_entry)
     whole.change("DELETE /devices/:id/entries/:index/:sub_index", remove_sub_entry)
@@ -128,6 +129,10 @@ fn save_baseline(by: Engineer, edit tx: Tx, id: Int, new: NewBaseline) -> Create
 
 fn list_baselines(_: Engineer, id: Int, paging: owned.Wanted<100>) -> Page<ListedBaseline> {
   storage.list_baselines(id, paging.page())
+}
+
+fn read_differences(_: Engineer, id: Int, baseline: Int) -> Comparison {
+  storage.compare(id, baseline)
 }
 
 // ## Refusals

@@ -6,7 +6,7 @@ import json { Json }
 import sql { Row }
 import server/db { Tx }
 import server/db_group
-import ./dictionaries { Baseline, Change, Dictionary, NewDevice, Refusal }
+import ./dictionaries { Baseline, Change, Comparison, Dictionary, NewDevice, Refusal }
 import ./entries { Entry, Listing, Name, Reading }
 
 fn declare_tables(edit dictionary: Dictionary, edit tables: db_group.Tables) {
@@ -170,4 +170,24 @@ pub fn list_baselines(device_id: Int, wanted: db.PageRequest) -> db.Page<ListedB
   baselines: sql.Rows<ListedBaseline> =
     "select id, name, saved_by, saved_at from baseline where device_id = {device_id}"
   db.page<ListedBaseline>(baselines, "id", wanted)
+}
+
+// A baseline never changes, so this needs no lock.
+fn find_baseline(edit tx: Tx, device_id: Int, baseline_id: Int) -> Baseline {
+  if tx.one<Int>("select id from device where id = {device_id}") is none { fail no_such_device() }
+  content = tx.one<json.AsText<Baseline>>(
+    "select content from baseline where device_id = {device_id} and id = {baseline_id}"
+  ) else fail error.new(404, "the device has no such baseline", code: "no_such_baseline")
+  take content.value
+}
+
+// The entries are read by one statement, so they're from one moment.
+pub fn compare(device_id: Int, baseline_id: Int) -> Comparison {
+  baseline = db.snapshot(tx => find_baseline(edit tx, device_id, baseline_id))
+  var dictionary = Dictionary {}
+  db.each_batch("select * from entry where device_id = {device_id}", (rows: List<IndexedEntry>) => {
+    for row in rows { dictionary.entries[row.index] = row.entry }
+  })
+
+  dictionary.compare(baseline)
 }
