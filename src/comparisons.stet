@@ -11,14 +11,21 @@ pub data Difference {
   now: SubEntry?,
 }
 
-// `not_compared` has the indexes of the write-only entries.
-pub data Comparison { differences: List<Difference>, not_compared: List<u16> }
-pub Comparison is Json
+pub data Comparison {
+  differences: List<Difference>,
+  not_compared: List<u16>,              // The indexes of the write-only entries.
+  entry_names: Map<Int, Text> = Map(),  // By index, for the sheet.
+}
+
+pub Comparison is Json { skip entry_names }
 
 pub fn Dictionary.compare(self, baseline: Baseline) -> Comparison {
+  var entry_names = Map<Int, Text>()
+  for index, entry in @entries { entry_names[index] = entry.name }
   Comparison {
     differences: differences(baseline, @baseline()),
     not_compared: @write_only_indexes(),
+    entry_names,
   }
 }
 

@@ -460,7 +460,9 @@ test "no reply on any route depends on a write-only value" {
     expect bo.delete("{entry}/5").status() == 204
     expect push(bo, "/devices/1", [(1, 1, `"sesame"`), (1, 2, "0"), (1, 0, "0")]).status() == 422
     expect save(bo, "/devices/1", "Lock").status() == 201
-    worlds.also_get(["/devices/1/baselines/1/differences"])
+    worlds.also_get([
+      "/devices/1/baselines/1/differences", "/devices/1/baselines/1/differences.csv",
+    ])
     worlds.also_get([entry, "/devices/1/sheet.csv"] + List.filled_by(5, at => "{entry}/{at}"))
   })
 }
@@ -808,8 +810,30 @@ test "a comparison has each sub-entry that differs, and names the write-only ent
   })
 }
 
+test "the sheet of differences ends with the entries that weren't compared" {
+  with_server(() => {
+    device = import_line_drive()
+    week_2 = saved(device, "Week 2")
+    tune(device)
+    sheet = engineer().get("{week_2}/differences.csv")
+    expect sheet.header("content-type") == "text/csv; charset=utf-8"
+    expect sheet.header("content-disposition").contains("device-1-baseline-2-differences.csv")
+    expect csv.rows(sheet.body, ',').map(cells => cells.join(",")) == [
+      "Index,Entry,Sub-index,Change,Sub-entry before,Type before,Value before,Sub-entry now,Type now,Value now",
+      "0x2000,Ramp,0,changed,Number of sub-entries,uint8,3,Number of sub-entries,uint8,4",
+      "0x2000,Ramp,1,changed,Speed,uint16,1500,Speed,uint16,900",
+      "0x2000,Ramp,2,removed,Enabled,boolean,true,,,",
+      "0x2000,Ramp,4,added,,,,Limit,int8,-5",
+      "0x2000,Ramp,5,added,,,,Note,string,'=A1",
+      "0x2100,Access,,not_compared,,,,,,",
+    ]
+  })
+}
+
 // Calls each route that takes a baseline.
-fn use_baseline(by: TestClient, baseline: Str) -> List<Reply> { [by.get("{baseline}/differences")] }
+fn use_baseline(by: TestClient, baseline: Str) -> List<Reply> {
+  [by.get("{baseline}/differences"), by.get("{baseline}/differences.csv")]
+}
 
 test "a baseline is only found under its own device" {
   with_server(() => {

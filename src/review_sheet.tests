@@ -1,3 +1,4 @@
+import ./dictionaries { Dictionary }
 import ./entries { Entry, SubEntry }
 import ./values { Type }
 
@@ -23,4 +24,33 @@ test "a value that a spreadsheet would change is marked as text, and no other nu
 
 test "commas, quotes and line breaks stay inside their cell" {
   expect row_for("a", :string, :string("a,\"b\"\nc"))[6] == "a,\"b\"\nc"
+}
+
+fn dictionary_with(name: Str, sub_entry: SubEntry) -> Dictionary {
+  var entry = Entry { name, rights: :read_write }
+  entry.insert(1, sub_entry)
+  Dictionary { entries: Map.of_pairs([(0xab, entry)]) }
+}
+
+test "both sides of a difference are written and marked as on the review sheet" {
+  name: Str = each("Speed 1", "=A1", "007", "true", "a,=b")
+  samples: List<(Type, Value)> = [
+    (:int32, :integer(-2_147_483_648)),
+    (:int64, :integer(100_000_000_001)),
+    (:boolean, :boolean(true)),
+    (:string, :string("DEC1")),
+    (:string, :string("true")),
+    (:string, :string("@SUM(A1)")),
+    (:string, :string("a,\"b\"\n=c")),
+  ]
+  (declared, value) = samples[each(0..samples.size)]
+  sample = dictionary_with(name, SubEntry { name, declared, value })
+  plain = dictionary_with(name, SubEntry { name: "Gain", declared: :uint8, value: :integer(0) })
+  var from = of_differences(plain.compare(sample.baseline()))
+  var to = of_differences(sample.compare(plain.baseline()))
+
+  reviewed = row_for(name, declared, value)
+  place = reviewed[..2] + ["1", "changed"]
+  expect csv.rows(from.take_text(), ',')[1] == place + reviewed[4..] + ["Gain", "uint8", "0"]
+  expect csv.rows(to.take_text(), ',')[1] == place + ["Gain", "uint8", "0"] + reviewed[4..]
 }

@@ -23,6 +23,7 @@ pub fn add_routes(edit router: http.Router<Text>) {
   router.with(http.Options { cpu: 5s, memory: 1 << 30 }, whole => {
     whole.read("GET /devices/:id/sheet.csv", download_sheet)
     whole.read("GET /devices/:id/baselines/:baseline/differences", read_differences)
+    whole.read("GET /devices/:id/baselines/:baseline/differences.csv", download_differences)
     whole.change("PUT /devices/:id/entries/:index/:sub_index", write_one)
     whole.change("POST /devices/:id/entries/:index", add_sub_entry)
     whole.change("DELETE /devices/:id/entries/:index/:sub_index", remove_sub_entry)
@@ -133,6 +134,11 @@ fn list_baselines(_: Engineer, id: Int, paging: owned.Wanted<100>) -> Page<Liste
 
 fn read_differences(_: Engineer, id: Int, baseline: Int) -> Comparison {
   storage.compare(id, baseline)
+}
+
+fn download_differences(_: Engineer, id: Int, baseline: Int) -> http.Response {
+  sheet = review_sheet.of_differences(storage.compare(id, baseline))
+  sheets.download("device-{id}-baseline-{baseline}-differences.csv", sheet)
 }
 
 // ## Refusals
