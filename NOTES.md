@@ -31,7 +31,7 @@ None.
 - The review sheet is in order of index and sub-index, and shows one moment. It leaves write-only values blank. It puts a `'` before a cell that a spreadsheet could run as a formula or alter as a number, and before a value that it could alter in another way, such as a string with a digit or a number of more than 11 characters. A `'` also goes inside a cell, where a comma, a semicolon, a tab or a line break is followed by the start of a formula. A name isn't marked just for having a digit, so a spreadsheet may show DEC1 as a date.
 - Every engineer may change every device, and commissioning tools only read. A token that's listed for both an engineer and a tool counts as a tool's.
 - For a day, a request under a used `Idempotency-Key` is compared with the first, with no limit on tries. So keys have to be long and random, or someone with an engineer's token could guess a write-only value that was sent under one.
-- Only this service reads or writes the database, and write-only values are stored unencrypted. If another program stores a value that doesn't fit, it's shown as it is, and other changes to that device get 500 until it's overwritten.
+- Only this service reads or writes the database, and write-only values are stored unencrypted. If another program stores a value that doesn't fit, it's shown as it is, and other changes to that device get 500 until it's overwritten. If it adds or deletes a read-write entry, restoring an earlier baseline gets 500 and changes nothing.
 - If another program has stored a repeated sub-index, or one outside 1 to 255, the upgrade that starts to refuse those stops at startup until that row is repaired. A constant or read-only row can only be repaired between `alter table entry disable trigger user` and `alter table entry enable trigger user`, in one transaction.
 
 ### Baselines

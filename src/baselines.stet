@@ -14,3 +14,30 @@ pub fn Dictionary.baseline(self) -> Baseline {
 
   baseline
 }
+
+// Whether it has just the dictionary's read-write entries, and they're valid. A device's own
+// baselines always do, unless another program has written to the database.
+fn Baseline.suits(self, dictionary: Dictionary) -> Bool {
+  every index, entry in dictionary.entries { @entries.has(index) == (entry.rights == :read_write) }
+    and every index, sub_entries in @entries {
+      dictionary.entries.has(index)
+        and not sub_entries.has(0)
+        and every _, sub_entry in sub_entries { sub_entry.value.fits(sub_entry.declared) }
+    }
+}
+
+// Makes each read-write entry as it is in the baseline, or fails and changes nothing.
+pub fn Dictionary.restore(edit self, baseline: Baseline) {
+  require baseline.suits(self)
+
+  var staged = copy self
+  for index, saved in baseline.entries {
+    edit entry = staged.entries[index]
+    entry.sub_entries.value = saved
+    entry.sub_zero = u8(saved.size)
+  }
+
+  // Write-only entries may have grown since the baseline was saved.
+  if staged.size() > max_sub_entries { fail Refusal { reason: :dictionary_full } }
+  self = staged
+}

@@ -7,7 +7,7 @@ import sql { Row }
 import ./entries { Entry, Name, Reason, Rights, SubEntry }
 import ./values { SentValue, Type }
 
-// Every change loads the whole dictionary, so its size has a limit. Each sub-entry zero counts.
+// Every change loads the whole dictionary, so its size has a limit.
 const max_sub_entries = 20_000
 
 pub data Device is Row { name: Name }
@@ -28,7 +28,11 @@ pub fn Dictionary.is_valid(self) -> Bool {
   every _, entry in @entries { entry.is_valid() }
 }
 
-pub data Refusal { index: u16, sub_index: u8? = none, reason: Reason }
+// Each sub-entry zero counts.
+fn Dictionary.size(self) -> i128 { maps.sum(@entries, entry => 1 + Int(entry.sub_zero)) }
+
+// A refusal of a whole dictionary has no index.
+pub data Refusal { index: u16? = none, sub_index: u8? = none, reason: Reason }
 
 // ## Importing
 
@@ -196,7 +200,7 @@ pub fn Dictionary.add_sub_entry(edit self, index: u16, new: NewSubEntry) {
     }
   }
 
-  is_full = maps.sum(@entries, each => 1 + Int(each.sub_zero)) >= max_sub_entries
+  is_full = @size() >= max_sub_entries
   {
     edit entry = @entries.get(index) else fail Reason.no_such_entry
     if not entry.rights.is_writable { fail Reason.not_writable }
@@ -234,12 +238,14 @@ pub type Change =
   | writes(List<Write>)
   | add(index: u16, new: NewSubEntry)
   | remove(index: u16, sub_index: u8)
+  | restore(Baseline)
 
 pub fn Dictionary.apply(edit self, change: Change) {
   match change {
     :writes(writes) => @write_all(writes)
     :add(index, new) => @add_sub_entry(index, new)
     :remove(index, sub_index) => @remove_sub_entry(index, sub_index)
+    :restore(baseline) => @restore(baseline)
   }
 }
 

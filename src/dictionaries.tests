@@ -22,25 +22,25 @@ test "an import keeps each entry, and counts its sub-entries" {
 
 test "an import is refused for a repeat, a sub-entry zero or a value that doesn't fit" {
   expect imported([entry(1, :constant, []), entry(1, :read_write, [])]) fails Refusal {
-    index: 1,
+    index: some(1),
     sub_index: none,
     reason: :index_taken,
   }
 
   expect imported([entry(1, :constant, [byte(4, 0), byte(4, 0)])]) fails Refusal {
-    index: 1,
+    index: some(1),
     sub_index: some(4),
     reason: :sub_index_taken,
   }
 
   expect imported([entry(1, :constant, [byte(0, 0)])]) fails Refusal {
-    index: 1,
+    index: some(1),
     sub_index: some(0),
     reason: :sub_index_zero,
   }
 
   expect imported([entry(1, :constant, [byte(4, -1)])]) fails Refusal {
-    index: 1,
+    index: some(1),
     sub_index: some(4),
     reason: :does_not_fit,
   }
@@ -169,4 +169,21 @@ test "a sub-entry that's put back differs only if its name, type or value does" 
     expected: List<Text> = if new == same { [] } else { ["3/1 changed"] }
     expect addresses(drive.compare(baseline)) == expected
   }
+}
+
+test "a restore goes by its final size, and changes nothing if that's too large" {
+  var entries = most_entries()
+  entries[0].rights = :write_only
+  var drive = imported(entries)
+  baseline = drive.baseline()
+  drive.remove_sub_entry(1, 1)
+  drive.add_sub_entry(2, byte(2, 0))
+  drive.restore(baseline)
+  expect drive == imported(entries)
+
+  drive.remove_sub_entry(1, 1)
+  drive.add_sub_entry(0, byte(2, 0))
+  before = copy drive
+  expect drive.restore(baseline) fails Refusal { index: none, reason: :dictionary_full, .. }
+  expect drive == before
 }

@@ -26,6 +26,7 @@ claim never uses Db.read except [
   storage.each_entry,
   storage.list_baselines,
   storage.compare,
+  storage.find_baseline,
 ]
 
 // Only staff can call a route that writes, and `staff_role` below makes those the engineers.

@@ -2,6 +2,7 @@
 import csv
 import json
 import keys { FakeKeys }
+import sim
 import sql
 import tasks
 import server/access_test { Customer }
@@ -137,6 +138,7 @@ fn set_up_team(name: Str) -> Customer {
   expect add_byte(ann, "{device}/entries/8192", 4).status() == 204
   expect ann.delete("{device}/entries/8192/4").status() == 204
   expect save(ann, device, "Week 2").status() == 201
+  expect restore(ann, as_imported(device)).status() == 204
   Customer {
     people: [ann, tool()],
     refused: [
@@ -460,6 +462,7 @@ test "no reply on any route depends on a write-only value" {
     expect bo.delete("{entry}/5").status() == 204
     expect push(bo, "/devices/1", [(1, 1, `"sesame"`), (1, 2, "0"), (1, 0, "0")]).status() == 422
     expect save(bo, "/devices/1", "Lock").status() == 201
+    expect restore(bo, "/devices/1/baselines/1").status() == 204
     worlds.also_get([
       "/devices/1/baselines/1/differences", "/devices/1/baselines/1/differences.csv",
     ])
@@ -830,9 +833,90 @@ test "the sheet of differences ends with the entries that weren't compared" {
   })
 }
 
+fn restore(by: TestClient, baseline: Str) -> Reply { by.post("{baseline}/restore", "") }
+
+test "a restore brings back the read-write entries, and leaves all else as it is" {
+  with_server(() => {
+    (device, other) = (import_line_drive(), import_drive("Spare"))
+    ramp = tool().get("{device}/entries/8192").body
+    week_2 = saved(device, "Week 2")
+    tune(device)
+    trial = saved(device, "Trial")
+    add_to("{device}/entries/8448", 2, "Unlock", "boolean", "true")
+    expect push(engineer(), other, [(8192, 1, "7")]).status() == 204
+    others: Sql =
+      "select * from entry where (device_id = 2 or index <> 8192) order by device_id, index"
+    before = (test_db.rows(others), stored_baselines())
+
+    expect restore(engineer(), week_2).status() == 204
+    expect tool().get("{device}/entries/8192").body == ramp and value_at(device, "8192/0") == "3"
+    expect (test_db.rows(others), stored_baselines()) == before
+    expect value_at(device, "8448/0") == "2"
+    expect test_db.rows("select sub_entries -> 0 -> 1 ->> 'value' from entry where index = 8448")
+      == [["1234"]]
+
+    expect differences(week_2).is_empty()
+    expect differences(trial)
+      == ["8192/0 changed", "8192/1 changed", "8192/2 added", "8192/4 removed", "8192/5 removed"]
+    values = ["0.before", "0.now", "1.before", "1.now"]
+    expect values.map(side => compare(trial).int_at("differences.{side}.value"))
+      == [4, 3, 900, 1500]
+  })
+}
+
+test "a restore brings back a sub-entry's type" {
+  with_server(() => {
+    (ann, device) = (engineer(), import_line_drive())
+    (week_2, speed) = (saved(device, "Week 2"), "{device}/entries/8192/1")
+    expect ann.delete(speed).status() == 204
+    add_to("{device}/entries/8192", 1, "Speed", "int32", "1500")
+    expect compare(week_2).json_at("differences")
+      == `[{"index":8192,"sub_index":1,"change":"changed","before":{"name":"Speed","type":"uint16","value":1500},"now":{"name":"Speed","type":"int32","value":1500}}]`
+    expect ann.put(speed, `{"value": 100000}`).status() == 204
+
+    expect restore(ann, week_2).status() == 204
+    expect ann.get(speed).body == `{"sub_index":1,"name":"Speed","type":"uint16","value":1500}`
+    expect refusal(ann.put(speed, `{"value": 100000}`)) == "422 does_not_fit"
+  })
+}
+
+test "a restore that's retried under its key doesn't undo a later write" {
+  with_server(() => {
+    (device, ann) = (import_line_drive(), engineer().with_header("idempotency-key", "first"))
+    expect restore(ann, as_imported(device)).status() == 204
+    expect push(client("bo"), device, [(8192, 1, "2")]).status() == 204
+    expect restore(ann, as_imported(device)).status() == 204
+    expect value_at(device, "8192/1") == "2"
+  })
+}
+
+test "whatever fails, a restore is saved whole or not at all" {
+  set_time_limit(5m)
+  with_older_device(() => {
+    zeros = saved("/devices/1", "Zeros")
+    expect push(engineer(), "/devices/1", [(1, 1, "7"), (2, 1, "7")]).status() == 204
+    reply = simulate(() => restore(engineer(), zeros))
+    stored = test_db.rows("select distinct sub_entries -> 0 -> 1 ->> 'value' from entry")
+    expect stored == [["0"]] or (stored == [["7"]] and reply.end is not :status(204))
+  })
+}
+
+test "an entry that another program added is a difference, and stops a restore that would leave it" {
+  sim.allow_panics(1)  // It breaks what `restore` requires.
+  with_server(() => {
+    device = import_line_drive()
+    expect push(engineer(), device, [(8192, 1, "900")]).status() == 204
+    store_directly(9000, 1, ["1"])
+    expect differences(as_imported(device)) == ["8192/1 changed", "9000/0 added", "9000/1 added"]
+    before = stored_entries()
+    expect restore(engineer(), as_imported(device)).status() == 500
+    expect stored_entries() == before
+  })
+}
+
 // Calls each route that takes a baseline.
 fn use_baseline(by: TestClient, baseline: Str) -> List<Reply> {
-  [by.get("{baseline}/differences"), by.get("{baseline}/differences.csv")]
+  [by.get("{baseline}/differences"), by.get("{baseline}/differences.csv"), restore(by, baseline)]
 }
 
 test "a baseline is only found under its own device" {

@@ -53,6 +53,7 @@ pub fn changes_agree(edit a: Dictionary, edit b: Dictionary, change: Change) -> 
     :writes(writes) => batches_agree(edit a, edit b, writes)
     :add(index, new) => additions_agree(edit a, edit b, index, new)
     :remove(index, sub_index) => removals_agree(edit a, edit b, index, sub_index)
+    :restore(baseline) => restores_agree(edit a, edit b, baseline)
   }
 }
 
@@ -153,6 +154,15 @@ fn removals_agree(edit a: Dictionary, edit b: Dictionary, index: u16, sub_index:
   }
 
   is_same
+}
+
+fn restores_agree(edit a: Dictionary, edit b: Dictionary, baseline: Baseline) -> Bool
+    fails nothing {
+  proved require are_alike(a, b)
+  claim result
+  claim are_alike(a, b)
+
+  answers_agree(edit a, edit b, :restore(baseline))
 }
 
 // Makes the change to both, and returns whether they got the same answer.

@@ -28,6 +28,7 @@ pub fn add_routes(edit router: http.Router<Text>) {
     whole.change("POST /devices/:id/entries/:index", add_sub_entry)
     whole.change("DELETE /devices/:id/entries/:index/:sub_index", remove_sub_entry)
     whole.change("POST /devices/:id/baselines", save_baseline)
+    whole.change("POST /devices/:id/baselines/:baseline/restore", restore_baseline)
 
     // Saying where a body of this size is malformed takes a few seconds.
     whole.with(http.Options { max_body: 50_000_000, cpu: 20s }, large => {
@@ -141,6 +142,10 @@ fn download_differences(_: Engineer, id: Int, baseline: Int) -> http.Response {
   sheets.download("device-{id}-baseline-{baseline}-differences.csv", sheet)
 }
 
+fn restore_baseline(_: Engineer, edit tx: Tx, id: Int, baseline: Int) {
+  storage.restore_baseline(edit tx, id, baseline) catch Refusal(refusal) { fail refused(refusal) }
+}
+
 // ## Refusals
 
 table explain(reason: Reason) -> (u16, Literal) {
@@ -157,10 +162,10 @@ table explain(reason: Reason) -> (u16, Literal) {
 
 fn refused(refusal: Refusal) -> error.Error {
   (status, why) = explain(refusal.reason)
-  message: error.Sentence = if refusal.sub_index is some(sub_index) {
-    "index {refusal.index}, sub-index {sub_index}: {why}"
-  } else {
-    "index {refusal.index}: {why}"
+  message: error.Sentence = match (refusal.index, refusal.sub_index) {
+    (some(index), some(sub_index)) => "index {index}, sub-index {sub_index}: {why}"
+    (some(index), none) => "index {index}: {why}"
+    (none, _) => "{why}"
   }
 
   error.new(status, message, code: "{refusal.reason}")

@@ -191,3 +191,8 @@ pub fn compare(device_id: Int, baseline_id: Int) -> Comparison {
 
   dictionary.compare(baseline)
 }
+
+pub fn restore_baseline(edit tx: Tx, device_id: Int, baseline_id: Int) {
+  baseline = find_baseline(edit tx, device_id, baseline_id)
+  change_device(edit tx, device_id, :restore(baseline))
+}
