@@ -757,9 +757,15 @@ fn saved(device: Str, name: Str) -> Text {
   "{device}/baselines/{save(client("bo"), device, name).int_at("id")}"
 }
 
-fn as_imported(device: Str) -> Text {
-  "{device}/baselines/{engineer().get("{device}/baselines").int_at("items.0.id")}"
+fn baseline_paths(device: Str) -> List<Text> {
+  page = engineer().get("{device}/baselines")
+  List.filled_by(
+    page.int_at("items.size"),
+    at => "{device}/baselines/{page.int_at("items.{at}.id")}",
+  )
 }
+
+fn as_imported(device: Str) -> Text { baseline_paths(device)[0] }
 
 fn compare(baseline: Str) -> Reply { engineer().get("{baseline}/differences") }
 
@@ -949,6 +955,53 @@ test "only engineers use baselines" {
   })
 }
 
+// Returns the number before and the number now, for each difference.
+fn differing_values(baseline: Str) -> List<(Int, Int)> {
+  reply = compare(baseline)
+  List.filled_by(reply.int_at("differences.size"), at => {
+    (reply.int_at("differences.{at}.before.value"), reply.int_at("differences.{at}.now.value"))
+  })
+}
+
+test "a save, a comparison or a restore never has part of a batch" {
+  set_time_limit(5m)
+  with_older_device(() => {
+    device = "/devices/1"
+    zeros = saved(device, "Zeros")
+    for round in 1..=6 {
+      _ = tasks.map_index(5, i => {
+        // The tasks start in another order in each round.
+        match (i + round) % 5 {
+          0 | 3 => {
+            number = "{10 * round + i}"
+            expect push(engineer(), device, [(1, 1, number), (2, 1, number)]).status() == 204
+          }
+          1 => expect save(client("bo"), device, "Round {round}").status() == 201
+          2 => expect restore(client("bo"), zeros).status() == 204
+          else => {
+            pairs = differing_values(zeros)
+            expect pairs.is_empty() or pairs == [pairs[0], pairs[0]]
+          }
+        }
+      })
+    }
+
+    expect push(engineer(), device, [(1, 1, "255"), (2, 1, "255")]).status() == 204
+    for baseline in baseline_paths(device) {
+      pairs = differing_values(baseline)
+      expect pairs.size == 2 and pairs[0] == pairs[1]
+    }
+  })
+}
+
+test "of two saves with one name at once, one is saved, and the other is told why not" {
+  with_older_device(() => {
+    replies = tasks.map_index(2, i => save(client(["ann", "bo"][i]), "/devices/1", "Week 2"))
+    expect replies.map(reply => reply.status()).sorted() == [201, 409]
+    expect replies.any(reply => reply.contains("name_taken")) and stored_baselines().size == 1
+  })
+}
+
 // ## Against the model
 
 // Most changes that are drawn get refused, so `fair_batch` and `fair_add` adjust theirs to pass.
@@ -960,6 +1013,8 @@ type Action =
   | fair_add(is_secret: Bool, model.SubIndex, model.Sample)
   | remove(model.Index, model.SubIndex)
   | import_other(model.OtherName)
+  | save(model.BaselineName)
+  | restore(u8)
 
 type Actions = List<Action> where it.size <= 12
 
@@ -973,6 +1028,8 @@ fn Action.change(self, device: model.Device) -> model.Change {
       :add(model.Row { index: if is_secret { 1 } else { 0 }, sub_index, like: value, value })
     :remove(index, sub_index) => :remove(index, sub_index)
     :import_other(other) => :import_other(other)
+    :save(baseline) => :save(baseline)
+    :restore(choice) => :restore(choice % device.baselines.size)
   }
 }
 
@@ -987,13 +1044,31 @@ fn send(by: TestClient, change: model.Change) -> Text {
     :add(row) => by.post("{entries}/{row.index}", row.json())
     :remove(index, sub_index) => by.delete("{entries}/{index}/{sub_index}")
     :import_other(other) => by.post("/devices", "\{\"name\": \"{other.name}\", \"entries\": []}")
+    :save(baseline) => save(by, "/devices/1", baseline.name)
+    :restore(position) => restore(by, baseline_paths("/devices/1")[position])
   }
 
   if reply.status() < 300 { "{reply.status()}" } else { refusal(reply) }
 }
 
+// Returns the rows below the headings, with a bar between the cells.
+fn sheet_rows(path: Str) -> List<Text> {
+  csv.rows(engineer().get(path).body, ',')[1..].map(cells => cells.join("|"))
+}
+
+fn compared_baselines() -> List<model.Compared> {
+  page = engineer().get("/devices/1/baselines")
+  List.filled_by(page.int_at("items.size"), at => {
+    baseline = "/devices/1/baselines/{page.int_at("items.{at}.id")}"
+    model.Compared {
+      name: page.text_at("items.{at}.name"),
+      reply: compare(baseline).body,
+      sheet_rows: sheet_rows("{baseline}/differences.csv"),
+    }
+  })
+}
+
 fn server_state() -> model.State {
-  sheet = csv.rows(engineer().get("/devices/1/sheet.csv").body, ',')
   devices = tool().get("/devices")
 
   // Only the database can say whether a write-only value was saved.
@@ -1003,11 +1078,12 @@ fn server_state() -> model.State {
     """)
   model.State {
     entries: List.filled_by(model.rights.size, at => tool().get("/devices/1/entries/{at}").body),
-    sheet_rows: sheet[1..].map(cells => cells.join("|")),
+    sheet_rows: sheet_rows("/devices/1/sheet.csv"),
     secrets: secrets.map(cells => cells[0] else "null"),
     names: List
       .filled_by(devices.int_at("items.size"), at => devices.text_at("items.{at}.name"))
       .sorted(),
+    baselines: compared_baselines(),
   }
 }
 
@@ -1069,7 +1145,9 @@ test "changes that overlap are answered and saved as if they had taken turns" (
     :fair_add(is_secret: false, 1, :zero),
     :write(write),
     :fair_batch([write]),
+    :save(:week),
     :remove(0, 1),
+    :restore(1),
   ]
   actions = every_kind + drawn
   with_server(() => {

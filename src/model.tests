@@ -35,8 +35,18 @@ pub data Write { index: Index, sub_index: SubIndex, value: Sample }
 
 pub type OtherName = pump | valve
 
-// The rows are in the order that they were added. Of the other devices, it knows only the names.
-pub data Device { rows: List<Row> = [], others: List<OtherName> = [] }
+pub type BaselineName = week | trial
+
+// It has the rows of entry 0, which is the read-write one.
+pub data Baseline { name: Text, rows: List<Row> }
+
+// The rows and baselines are in the order that they were added. Of the other devices, it knows only
+// the names.
+pub data Device {
+  rows: List<Row> = [],
+  baselines: List<Baseline> = [],
+  others: List<OtherName> = [],
+}
 
 fn Device.find(self, index: Int, sub_index: Int) -> Int? {
   @rows.find_where(row => row.index == index and row.sub_index == sub_index)
@@ -55,6 +65,7 @@ pub fn Device.at(addresses: [Write]) -> Device {
     }
   }
 
+  device.baselines.push(Baseline { name: "As imported", rows: device.rows_of(0) })
   device
 }
 
@@ -105,12 +116,23 @@ fn Device.import_other(edit self, name: OtherName) {
   @others.push(name)
 }
 
+fn Device.save(edit self, name: Str) {
+  if @baselines.any(saved => saved.name == name) { fail Refused { answer: "409 name_taken" } }
+  @baselines.push(Baseline { name, rows: @rows_of(0) })
+}
+
+fn Device.restore(edit self, position: Int) {
+  @rows = @rows.filter(row => row.index != 0) + @baselines[position].rows
+}
+
 pub type Change =
   | batch(List<Write>)
   | write(Write)
   | add(Row)
   | remove(Index, SubIndex)
   | import_other(OtherName)
+  | save(BaselineName)
+  | restore(position: Int)
 
 // Makes the change if it's allowed, and returns the status, with the code if it's refused.
 pub fn Device.answer(edit self, change: Change) -> Text {
@@ -121,12 +143,14 @@ pub fn Device.answer(edit self, change: Change) -> Text {
       :add(row) => @add(row)
       :remove(index, sub_index) => @remove(index, sub_index)
       :import_other(name) => @import_other(name)
+      :save(name) => @save(name.name)
+      :restore(position) => @restore(position)
     }
   } catch refused {
     return refused.answer
   }
 
-  if change is :import_other(_) { "201" } else { "204" }
+  if change is :import_other(_) | :save(_) { "201" } else { "204" }
 }
 
 // Aims each write at a writable row that its value fits, and leaves it out if there's none.
@@ -176,12 +200,61 @@ fn Device.sheet_rows(self) -> List<Text> {
   lines
 }
 
+// One side of a difference, as JSON and as cells.
+data Side { json: Text, cells: Text }
+
+fn Side.of(name: Str, declared: Str, json: Str, cell: Str) -> Side {
+  Side {
+    json: "\{\"name\":\"{name}\",\"type\":\"{declared}\",\"value\":{json}}",
+    cells: "{name}|{declared}|{cell}",
+  }
+}
+
+fn side_at(rows: [Row], sub_index: Int) -> Side? {
+  if sub_index == 0 {
+    return Side.of("Number of sub-entries", "uint8", "{rows.size}", "{rows.size}")
+  }
+
+  row = try rows.first_where(each => each.sub_index == sub_index)
+  Side.of(row.name(), row.declared(), row.value.json, row.value.cell)
+}
+
+// A baseline's name, and the two replies that compare it with the device.
+pub data Compared { name: Text, reply: Text, sheet_rows: List<Text> }
+
+fn Device.compared(self, baseline: Baseline) -> Compared {
+  var items = List<Text>(), lines = List<Text>()
+  for sub_index in 0..=3 {
+    (before, now) = (side_at(baseline.rows, sub_index), side_at(@rows_of(0), sub_index))
+    if before == now { continue }
+    (change, sides) = match (before, now) {
+      (some(old_side), some(new_side)) =>
+        ("changed", "\"before\":{old_side.json},\"now\":{new_side.json}")
+      (some(old_side), none) => ("removed", "\"before\":{old_side.json}")
+      (none, some(new_side)) => ("added", "\"now\":{new_side.json}")
+      (none, none) => panic("they differ")
+    }
+
+    items.push("\{\"index\":0,\"sub_index\":{sub_index},\"change\":\"{change}\",{sides}}")
+    lines.push(
+      "0x0000|Entry 0|{sub_index}|{change}|{before?.cells else "||"}|{now?.cells else "||"}"
+    )
+  }
+
+  Compared {
+    name: baseline.name,
+    reply: "\{\"differences\":[{items.join(",")}],\"not_compared\":[1]}",
+    sheet_rows: lines + ["0x0001|Entry 1||not_compared||||||"],
+  }
+}
+
 // All that can be seen of the server. The names of its devices are sorted.
 pub data State {
   entries: List<Text>,
   sheet_rows: List<Text>,
   secrets: List<Text>,
   names: List<Text>,
+  baselines: List<Compared>,
 }
 
 pub fn Device.state(self) -> State {
@@ -190,5 +263,6 @@ pub fn Device.state(self) -> State {
     sheet_rows: @sheet_rows(),
     secrets: @rows_of(1).map(row => "{row.value.json}"),
     names: (["Model"] + @others.map(other => "{other.name}")).sorted(),
+    baselines: @baselines.map(baseline => @compared(baseline)),
   }
 }
