@@ -22,18 +22,22 @@ pub fn add_routes(edit router: http.Router<Text>) {
   // These load a whole dictionary, even to change one value, so their limits suit the largest.
   router.with(http.Options { cpu: 5s, memory: 1 << 30 }, whole => {
     whole.read("GET /devices/:id/sheet.csv", download_sheet)
-    whole.read("GET /devices/:id/baselines/:baseline/differences", read_differences)
-    whole.read("GET /devices/:id/baselines/:baseline/differences.csv", download_differences)
     whole.change("PUT /devices/:id/entries/:index/:sub_index", write_one)
     whole.change("POST /devices/:id/entries/:index", add_sub_entry)
     whole.change("DELETE /devices/:id/entries/:index/:sub_index", remove_sub_entry)
-    whole.change("POST /devices/:id/baselines", save_baseline)
-    whole.change("POST /devices/:id/baselines/:baseline/restore", restore_baseline)
 
     // Saying where a body of this size is malformed takes a few seconds.
     whole.with(http.Options { max_body: 50_000_000, cpu: 20s }, large => {
       large.change("POST /devices", import_device)
       large.change("POST /devices/:id/writes", write_batch)
+    })
+
+    // These handle a baseline as well, which may be as large as the dictionary.
+    whole.with(http.Options { cpu: 20s }, both => {
+      both.change("POST /devices/:id/baselines", save_baseline)
+      both.read("GET /devices/:id/baselines/:baseline/differences", read_differences)
+      both.read("GET /devices/:id/baselines/:baseline/differences.csv", download_differences)
+      both.change("POST /devices/:id/baselines/:baseline/restore", restore_baseline)
     })
   })
 }

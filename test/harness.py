@@ -60,8 +60,8 @@ def sub_entry(sub_index, kind, value, name="Step"):
     return {"sub_index": sub_index, "name": name, "type": kind, "value": value}
 
 
-def entry(index, sub_entries, name="Steps"):
-    return {"index": index, "name": name, "rights": "read_write", "sub_entries": sub_entries}
+def entry(index, sub_entries, name="Steps", rights="read_write"):
+    return {"index": index, "name": name, "rights": rights, "sub_entries": sub_entries}
 
 
 def import_device(name, entries):
