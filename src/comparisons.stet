@@ -20,6 +20,29 @@ pub data Comparison {
 pub Comparison is Json { skip entry_names }
 
 pub fn Dictionary.compare(self, baseline: Baseline) -> Comparison {
+  // Each item is a real difference, with both of its sides as they are.
+  claim every found in result.differences {
+    found.before == saved_at(baseline, found.index, found.sub_index)
+      and found.now == present_at(self, found.index, found.sub_index)
+      and is_rightly_named(found)
+  }
+
+  // None is left out.
+  claim every index: u16, sub_index: u8 {
+    if saved_at(baseline, index, sub_index) != present_at(self, index, sub_index) {
+      any found in result.differences { found.index == index and found.sub_index == sub_index }
+    }
+  }
+
+  claim is_in_order(result.differences)
+
+  claim every index: u16 {
+    result.not_compared.has(index) == (@entries.get(index)?.rights == Rights.write_only)
+  }
+
+  claim result.not_compared.strictly_sorted((a, b) => a < b)
+  claim every index: Int { result.entry_names.get(index) == @entries.get(index)?.name }
+
   var entry_names = Map<Int, Text>()
   for index, entry in @entries { entry_names[index] = entry.name }
   Comparison {
@@ -30,8 +53,25 @@ pub fn Dictionary.compare(self, baseline: Baseline) -> Comparison {
 }
 
 fn differences(before: Baseline, now: Baseline) -> List<Difference> {
+  claim every item in result { is_difference(item, before, now) }
+  claim every index: u16, sub_index: u8 {
+    if saved_at(before, index, sub_index) != saved_at(now, index, sub_index) {
+      any item in result { item.index == index and item.sub_index == sub_index }
+    }
+  }
+
+  claim is_in_order(result)
+
   var found = List<Difference>()
   for index in 0..0x1_0000 {
+    invariant every item in found { item.index < index }
+    invariant is_in_order(found)
+    invariant every done: u16, sub_index: u8 {
+      if done < index and saved_at(before, done, sub_index) != saved_at(now, done, sub_index) {
+        any item in found { item.index == done and item.sub_index == sub_index }
+      }
+    }
+
     if before.entries.get(index) != now.entries.get(index) {
       found.append(differences_in_entry(before, now, u16(index)))
     }
@@ -41,6 +81,15 @@ fn differences(before: Baseline, now: Baseline) -> List<Difference> {
 }
 
 fn differences_in_entry(before: Baseline, now: Baseline, index: u16) -> List<Difference> {
+  claim every item in result { item.index == index and is_difference(item, before, now) }
+  claim every sub_index: u8 {
+    if saved_at(before, index, sub_index) != saved_at(now, index, sub_index) {
+      any item in result { item.sub_index == sub_index }
+    }
+  }
+
+  claim is_in_order(result)
+
   var found = List<Difference>()
   for position in 0..0x100 {
     sub_index = u8(position)
@@ -68,10 +117,61 @@ fn Baseline.sub_entry(self, index: u16, sub_index: u8) -> SubEntry? {
 }
 
 fn Dictionary.write_only_indexes(self) -> List<u16> {
+  claim every index: u16 {
+    result.has(index) == (@entries.get(index)?.rights == Rights.write_only)
+  }
+
+  claim result.strictly_sorted((a, b) => a < b)
+
   var found = List<u16>()
   for index in 0..0x1_0000 {
+    invariant every done: u16 {
+      found.has(done) == (done < index and @entries.get(done)?.rights == Rights.write_only)
+    }
+
     if @entries.get(index)?.rights == Rights.write_only { found.push(u16(index)) }
   }
 
   found
 }
+
+// ## Terms for the claims
+
+spec fn within_entry(sub_entries: Map<u8, SubEntry>, sub_index: u8) -> SubEntry? {
+  if sub_index == 0 {
+    SubEntry { name: "Number of sub-entries", declared: :uint8, value: :integer(sub_entries.size) }
+  } else {
+    sub_entries.get(sub_index)
+  }
+}
+
+spec fn saved_at(baseline: Baseline, index: u16, sub_index: u8) -> SubEntry? {
+  within_entry(try baseline.entries.get(index), sub_index)
+}
+
+// Only a read-write entry has anything to compare.
+spec fn present_at(dictionary: Dictionary, index: u16, sub_index: u8) -> SubEntry? {
+  entry = try dictionary.entries.get(index)
+  if entry.rights == :read_write { within_entry(entry.sub_entries.value, sub_index) } else { none }
+}
+
+spec fn is_rightly_named(item: Difference) -> Bool {
+  match item.change {
+    :added => item.before is none and item.now is not none
+    :removed => item.before is not none and item.now is none
+    :changed => item.before is not none and item.now is not none and item.before != item.now
+  }
+}
+
+spec fn is_difference(item: Difference, before: Baseline, now: Baseline) -> Bool {
+  item.before == saved_at(before, item.index, item.sub_index)
+    and item.now == saved_at(now, item.index, item.sub_index)
+    and is_rightly_named(item)
+}
+
+spec fn comes_before(a: Difference, b: Difference) -> Bool {
+  a.index < b.index or (a.index == b.index and a.sub_index < b.sub_index)
+}
+
+// So no address is repeated.
+spec fn is_in_order(items: [Difference]) -> Bool { items.strictly_sorted(comes_before) }

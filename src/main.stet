@@ -32,6 +32,11 @@ claim never uses Db.read except [
 // Only staff can call a route that writes, and `staff_role` below makes those the engineers.
 claim before http.Router.adds(_, route, _) { route.entry is :staff or not route.writes }
 
+// Only staff can see a baseline.
+claim before http.Router.adds(_, route, _) {
+  route.entry is :staff or not route.text.contains("/baselines")
+}
+
 // No route is open to a stranger.
 claim before http.Router.adds(_, route, _) { route.entry is :staff | :credential }
 

@@ -40,6 +40,39 @@ pub proof fn reads_agree(a: Entry, b: Entry, index: u16, sub_index: u8) {
   )
 }
 
+// These two are all that storage saves or gives a handler of a whole dictionary.
+pub proof fn comparisons_agree(a: Dictionary, b: Dictionary, baseline: Baseline) {
+  require are_alike(a, b)
+
+  claim a.baseline() == b.baseline()
+  claim a.compare(baseline) == b.compare(baseline)
+
+  prove every index, entry in a.entries {
+    entry.rights != :read_write
+      or (b.entries.get(index) is some(other)
+        and entry.sub_entries.value == other.sub_entries.value)
+  }
+
+  prove every index: Int {
+    a.baseline().entries.get(index) == b.baseline().entries.get(index)
+  }
+
+  same_members_sorted(
+    a.compare(baseline).not_compared,
+    b.compare(baseline).not_compared,
+    (x, y) => x < y,
+  )
+  prove every index: u16, sub_index: u8 {
+    present_at(a, index, sub_index) == present_at(b, index, sub_index)
+  }
+
+  same_members_sorted(
+    a.compare(baseline).differences,
+    b.compare(baseline).differences,
+    comes_before,
+  )
+}
+
 // `apply` is all that storage lets a handler do to an imported device.
 pub fn changes_agree(edit a: Dictionary, edit b: Dictionary, change: Change) -> Bool fails nothing {
   proved require are_alike(a, b)
@@ -161,6 +194,11 @@ fn restores_agree(edit a: Dictionary, edit b: Dictionary, baseline: Baseline) ->
   proved require are_alike(a, b)
   claim result
   claim are_alike(a, b)
+
+  // One would be too large only if the other would.
+  prove a.entries.keys().map(index => 1 + sub_zero_if_restored(a, baseline, index))
+    == b.entries.keys().map(index => 1 + sub_zero_if_restored(b, baseline, index))
+  prove count_if_restored(a, baseline) == count_if_restored(b, baseline)
 
   answers_agree(edit a, edit b, :restore(baseline))
 }
