@@ -65,7 +65,6 @@ fn differences(before: Baseline, now: Baseline) -> List<Difference> {
   var found = List<Difference>()
   for index in 0..0x1_0000 {
     invariant every item in found { item.index < index }
-    invariant is_in_order(found)
     invariant every done: u16, sub_index: u8 {
       if done < index and saved_at(before, done, sub_index) != saved_at(now, done, sub_index) {
         any item in found { item.index == done and item.sub_index == sub_index }

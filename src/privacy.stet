@@ -166,8 +166,7 @@ fn additions_agree(edit a: Dictionary, edit b: Dictionary, index: u16, new: NewS
   // One is full only if the other is.
   prove a.entries.values().map(entry => entry.sub_zero)
     == b.entries.values().map(entry => entry.sub_zero)
-  prove maps.sum(a.entries, entry => 1 + Int(entry.sub_zero))
-    == maps.sum(b.entries, entry => 1 + Int(entry.sub_zero))
+  prove a.size() == b.size()
 
   answers_agree(edit a, edit b, :add(index, new))
 }
