@@ -1,6 +1,6 @@
 # Device Parameter Dictionary
 
-An HTTP service that keeps field devices' parameter dictionaries in Postgres. A device has entries at 16-bit indexes. Each entry has rights and typed sub-entries, and its sub-entry zero counts the others. Engineers import, edit and review a dictionary, and commissioning tools read it.
+An HTTP service that keeps field devices' parameter dictionaries in Postgres. A device has entries at 16-bit indexes. Each entry has rights and typed sub-entries, and its sub-entry zero counts the others. Engineers import, edit and review a dictionary, and commissioning tools read it. Engineers can also save a named baseline of its read-write entries, see what differs from that, and restore it.
 
 ## Running it
 `stet release` builds it as out/main. It needs Postgres 14 or later, and creates its own tables.
@@ -22,6 +22,10 @@ An HTTP service that keeps field devices' parameter dictionaries in Postgres. A 
     api /devices/1/entries/0x2000 --json '{"sub_index": 2, "name": "Enabled", "type": "boolean", "value": true}'
     api /devices/1/entries/0x2000/0
     api /devices/1/sheet.csv
+    api /devices/1/baselines --json '{"name": "Week 2"}'
+    api /devices/1/baselines
+    api /devices/1/baselines/1/differences
+    api /devices/1/baselines/1/restore -X POST
 
 ## Routes
 | Route | Who | What it does |
@@ -35,47 +39,66 @@ An HTTP service that keeps field devices' parameter dictionaries in Postgres. A 
 | `POST /devices/:id/entries/:index` | Engineers | Adds a sub-entry |
 | `DELETE /devices/:id/entries/:index/:sub_index` | Engineers | Removes a sub-entry |
 | `GET /devices/:id/sheet.csv` | Engineers | Downloads the review sheet |
+| `POST /devices/:id/baselines` | Engineers | Saves a baseline, sent as `{"name": "Week 2"}`, and replies with its `id`. An import saves one named "As imported" |
+| `GET /devices/:id/baselines` | Engineers | Lists them oldest first, each with `id`, `name`, `saved_by` and `saved_at`. It's paged as devices are |
+| `GET /devices/:id/baselines/:baseline/differences` | Engineers | Compares the device with a baseline |
+| `GET /devices/:id/baselines/:baseline/differences.csv` | Engineers | Downloads the same as a sheet |
+| `POST /devices/:id/baselines/:baseline/restore` | Engineers | Makes each read-write entry as it is in the baseline |
 
 - Rights are `constant`, `read_only`, `read_write` or `write_only`.
 - Types are `int8`, `int16`, `int32`, `int64`, `uint8`, `uint16`, `uint32`, `uint64`, `boolean` or `string`.
 - An index in a path may be decimal, or hex after `0x`. In JSON it's a number.
-- A change that works gets 204, or 201 for an import. To retry one safely, send the same `Idempotency-Key` header each time. Make each key long and random, as `openssl rand -hex 16` does, since a key that can be guessed can give away a write-only value that was sent under it.
+- A change that works gets 204, or 201 for an import or a new baseline. To retry one safely, send the same `Idempotency-Key` header each time. Make each key long and random, as `openssl rand -hex 16` does, since a key that can be guessed can give away a write-only value that was sent under it.
+
+A comparison has an item for each sub-entry that's `added` (with no `before`), `removed` (with no `now`) or `changed`. A baseline holds nothing of write-only entries, so `not_compared` lists their indexes. They may have changed, and a restore leaves them as they are.
+
+    {"differences": [
+      {"index": 8192, "sub_index": 1, "change": "changed",
+       "before": {"name": "Speed", "type": "uint16", "value": 1500},
+       "now": {"name": "Speed", "type": "uint16", "value": 900}}],
+     "not_compared": [8448]}
 
 A refusal looks like `{"error": "index 8192, sub-index 1: the value doesn't fit the declared type", "code": "does_not_fit"}`. A malformed body gets 400.
 
 | Status | Codes |
 |-|-|
-| 404 | `no_such_device`, `no_such_entry`, `no_such_sub_entry` |
+| 404 | `no_such_device`, `no_such_entry`, `no_such_sub_entry`, `no_such_baseline` |
 | 409 | `not_writable`, `write_only`, `name_taken`, `index_taken`, `sub_index_taken`, `dictionary_full` |
 | 422 | `does_not_fit`, `sub_index_zero` |
 
 ## What's proved, and what isn't
 ### Proved
-These hold for every call that returns, of the code that builds, changes and reads a dictionary in memory. A call that panics gets 500 and saves nothing.
+These hold for every call that returns, of the code that builds, changes, compares and reads a dictionary in memory. A call that panics gets 500 and saves nothing.
 - **Counts and types.** After an import, each sub-entry zero is the count of its entry's other sub-entries, and each value fits its type. Every change keeps that so.
 - **Imports.** The dictionary has every name, right, type and value that was sent, and nothing else. Its entries are accepted exactly when no address is repeated, no sub-index is zero, each value fits, and there are at most 20,000 sub-entries.
 - **After the import,** no change alters a constant or read-only entry, adds or removes an entry, gives one other rights, or renames an entry or the device.
 - **Batches.** A batch is accepted exactly when each of its writes names a sub-entry, other than zero, of a writable entry, and has a value that fits. Each of those then holds the last value written to it, and nothing else changes. A refused batch changes nothing, and names its first bad write.
 - **Adding and removing.** A sub-entry is added exactly when its entry is writable, its sub-index is free and isn't zero, its value fits, and the dictionary has room. One is removed exactly when its entry is writable, it's there, and it isn't zero. Nothing else changes but the count, and a refusal changes nothing.
 - **Reading.** A sub-entry is read with its name, type and value, except that a write-only one has no value. A whole entry is read as sub-entry zero and then each of the others, once and in order, so sub-entry zero is the number of rows after it. The sheet is made from those same lists.
-- **Write-only values.** If two dictionaries differ only in those, each entry and sub-entry reads the same in both. A batch, an addition or a removal gets the same answer from both, and they still differ only in those values afterward.
-- **Roles.** Every route asks its caller to sign in, and every route that writes asks for an engineer.
+- **Baselines.** A new baseline has the sub-entries of each read-write entry, and nothing of any other entry.
+- **Comparing.** The differences are exactly the sub-entries whose name, type, value or presence differs between the baseline and the read-write entries, including each sub-entry zero. Each is listed once and in order, with both sides as they are and the right one of `added`, `removed` and `changed`. `not_compared` is exactly the write-only entries, in order.
+- **Restoring.** A restore is accepted exactly when it would leave at most 20,000 sub-entries. Each read-write entry is then as it is in the baseline, nothing else has changed, and a comparison with that baseline finds no differences. A refused restore changes nothing.
+- **Write-only values.** If two dictionaries differ only in those, each entry and sub-entry reads the same in both, and they give the same baseline and the same comparisons. A batch, an addition, a removal or a restore gets the same answer from both, and they still differ only in those values afterward.
+- **Roles.** Every route asks its caller to sign in, and every route that writes or is under `/baselines` asks for an engineer.
 
 ### Where the proofs stop
-- The first and third points cover any route that's added, since the compiler checks that dictionaries are only written through the function that has those claims. The points on imports, batches, adding, removing and reading are about one function each. That the routes and storage call them rightly, and save or send just what they give, is only tested.
+- The first and third points cover any route that's added, since the compiler checks that the database is only written through the function that has those claims, and by one other, whose only statement adds a baseline. The points on imports, batches, adding, removing, reading, baselines, comparing and restoring are about one function each. That the routes and storage call them rightly, and save or send just what they give, is only tested.
 - The compiler also checks that only src/storage.stet reads the database. It gives a handler only what may be shown, and makes a change only through `Dictionary.apply`, so the point on write-only values covers any kind of change that's added there. That storage itself lets nothing else out is only tested.
 - Nothing is proved or tested of what a reply's timing gives away. Writing the value that's already there is a little quicker, though a wrong guess overwrites it. Write-only values are stored unencrypted, so whoever can read the database can read them.
-- For a day, a retry under an `Idempotency-Key` is compared with that engineer's first request. So with their token and that key, one can test any number of guesses at what they sent, and find a PIN in minutes. Other callers can't.
+- For a day, a retry under an `Idempotency-Key` is compared with that engineer's first request. So with their token and that key, one can test any number of guesses at what they sent, and find a PIN in minutes. Other callers can't. That's why keys have to be long and random.
 
 ### Checked at run time
-The service checks a dictionary's counts and types again each time that it saves one.
+The service checks a dictionary's counts and types again each time that it saves one. Before a restore, it checks that the baseline has just the device's read-write entries, and that its values fit. It's proved that a baseline of a valid dictionary passes, as long as the entries keep their rights.
 
-Postgres checks two things on each write, from any program that leaves its constraints and triggers on. An entry's stored sub-indexes are all different and from 1 to 255, and its sub-entry zero is their count. A constant or read-only entry is never updated or deleted. It doesn't check that a value fits, or stop another program from adding an entry.
+Postgres checks three things on each write, from any program that leaves its constraints and triggers on. An entry's stored sub-indexes are all different and from 1 to 255, and its sub-entry zero is their count. A constant or read-only entry is never updated or deleted. Nor is a baseline. It doesn't check that a value fits, or stop another program from adding an entry or truncating a table.
 
 ### Only tested
-- Reading a request, saving and loading, and writing the JSON and the sheet. A plain model is compared with the server after generated imports and changes.
+- Reading a request, saving and loading, and writing the JSON and the sheets. A plain model is compared with the server after generated imports, changes, saves and restores.
 - That no reply's bytes depend on a write-only value. Every route is called on two servers whose secrets differ. Another test looks for a secret in the log.
-- A crash during a batch, and retries.
-- That changes at the same time are answered and saved as if they had taken turns.
-- Sign-in, which tokens are engineers', and that only engineers get the sheet.
+- A crash during a batch, an import or a restore, and retries. That an import and its baseline are saved together.
+- That a baseline is only found under its own device, its name is unique there, and the list's order, authors and times.
+- That changes, saves and restores at the same time are answered and saved as if they had taken turns, and that a comparison shows one moment.
+- Sign-in, which tokens are engineers', and that only engineers get the review sheet.
 - That no two devices have the same name, that the largest dictionaries work, and that a large malformed body gets 400.
+
+That reads and writes get no slower as baselines pile up was only measured by hand, with 20,000 on one device.
