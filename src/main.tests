@@ -920,6 +920,23 @@ test "an entry that another program added is a difference, and stops a restore t
   })
 }
 
+test "a misfit that another program stored can't get into a baseline, and a restore repairs it" {
+  with_server(() => {
+    device = import_line_drive()
+    with db.Pool = db.new_pool(), db.Db = test_db.of_scene() {
+      db.transaction(tx => tx.execute("""
+        update entry set sub_entries = replace(sub_entries::text, '1500', '70000')::jsonb
+        where index = 8192
+        """))
+    }
+
+    expect save(engineer(), device, "Week 2").status() == 500 and stored_baselines().size == 1
+    expect differences(as_imported(device)) == ["8192/1 changed"]
+    expect restore(engineer(), as_imported(device)).status() == 204
+    expect value_at(device, "8192/1") == "1500"
+  })
+}
+
 // Calls each route that takes a baseline.
 fn use_baseline(by: TestClient, baseline: Str) -> List<Reply> {
   [by.get("{baseline}/differences"), by.get("{baseline}/differences.csv"), restore(by, baseline)]
