@@ -1,7 +1,7 @@
 # Notes
 
 ## Open questions
-None.
+- Should a write-only setting be copied to a narrower write-only type when its value happens to fit? The ticket copies any value that fits, but the reply would then tell something of a secret, such as that a PIN is under 256. For now rule 5 wins, and it's skipped.
 
 ## Rules that must always hold
 1. Sub-entry zero always tells me how many other sub-entries its entry has.
@@ -13,6 +13,8 @@ None.
 7. A baseline never changes once it's saved.
 8. The differences are exactly what differs between the baseline and the device's read-write entries.
 9. My restore is saved whole or not at all, and right after it there are no differences from that baseline.
+10. When I copy a device's settings, each one is either copied exactly or listed as skipped.
+11. My copy is saved whole or not at all, and changes nothing but the values that it copies.
 
 ## Other rules
 - Rights belong to a whole entry. Sub-entries can be added to and removed from a read-write or write-only entry only. Entries themselves come from the import alone.
@@ -31,7 +33,7 @@ None.
 - The review sheet is in order of index and sub-index, and shows one moment. It leaves write-only values blank. It puts a `'` before a cell that a spreadsheet could run as a formula or alter as a number, and before a value that it could alter in another way, such as a string with a digit or a number of more than 11 characters. A `'` also goes inside a cell, where a comma, a semicolon, a tab or a line break is followed by the start of a formula. A name isn't marked just for having a digit, so a spreadsheet may show DEC1 as a date.
 - Every engineer may change every device, and commissioning tools only read. A token that's listed for both an engineer and a tool counts as a tool's.
 - For a day, a request under a used `Idempotency-Key` is compared with the first, with no limit on tries. So keys have to be long and random, or someone with an engineer's token could guess a write-only value that was sent under one.
-- Only this service reads or writes the database, and write-only values are stored unencrypted. If another program stores a value that doesn't fit, it's shown as it is, and other changes to that device get 500 until it's overwritten. If it adds or deletes a read-write entry, restoring an earlier baseline gets 500 and changes nothing.
+- Only this service reads or writes the database, and write-only values are stored unencrypted. If another program stores a value that doesn't fit, it's shown as it is, and other changes to that device, and copies from it, get 500 until it's overwritten. If it adds or deletes a read-write entry, restoring an earlier baseline gets 500 and changes nothing.
 - If another program has stored a repeated sub-index, or one outside 1 to 255, the upgrade that starts to refuse those stops at startup until that row is repaired. A constant or read-only row can only be repaired between `alter table entry disable trigger user` and `alter table entry enable trigger user`, in one transaction.
 
 ### Baselines
@@ -42,3 +44,10 @@ None.
 - A restore makes each read-write entry just as it is in the baseline, and changes nothing else. It doesn't save a baseline of what it replaces. It's refused if the restored dictionary would have more than 20,000 sub-entries, and baselines don't count toward that.
 - Saves and restores take turns with a device's other changes, and can be retried under a key. Reads and writes get no slower as baselines pile up.
 - An unknown device gets `no_such_device`. Otherwise an unknown baseline, or another device's, gets `no_such_baseline`. As on the other routes, a malformed body gets 400 first, and an id that isn't a number gets a 404 with neither code.
+
+### Copying settings
+- Only engineers copy. A device's settings are the sub-entries of its read-write and write-only entries, other than sub-entry zero.
+- Each setting's value goes to the same index and sub-index of the spare, whatever its name and type are there. One that a single write would refuse is skipped with that write's code, and doesn't stop the others. `copied` includes those that the spare already had.
+- A write-only setting is only copied to a write-only entry, and to a type that holds every value of its own type. Otherwise it's skipped with `write_only`, whatever its value is, unless a single write of any value of its type would be refused, when it gets that write's code.
+- A copy takes turns with the changes to both devices, so the source's values are from one moment. It can be retried under a key, however long its reply is. It saves no baseline.
+- An unknown device on either side gets `no_such_device`. Otherwise, copying a device to itself gets `same_device`.
