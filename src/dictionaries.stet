@@ -1,5 +1,5 @@
 // A device's whole dictionary, as one value.
-part baselines, comparisons, privacy
+part baselines, comparisons, copies, privacy
 
 import json { Json }
 import maps

@@ -187,3 +187,73 @@ test "a restore goes by its final size, and changes nothing if that's too large"
   expect drive.restore(baseline) fails Refusal { index: none, reason: :dictionary_full, .. }
   expect drive == before
 }
+
+fn skipped(report: CopyReport) -> List<Text> {
+  report.skipped.map(item => "{item.index}/{item.sub_index} {item.code}")
+}
+
+test "a copy takes the writable values, and leaves the constant and read-only ones" {
+  var spare = one_of_each()
+  source = imported([
+    entry(1, :constant, [byte(1, 11)]),
+    entry(2, :read_only, [byte(1, 21)]),
+    entry(3, :read_write, [byte(1, 30), byte(2, 32)]),
+    entry(4, :write_only, [byte(1, 41)]),
+  ])
+  expect spare.copy_from(source) == CopyReport { copied: 3 }
+  expect spare == imported([
+    entry(1, :constant, [byte(1, 10)]),
+    entry(2, :read_only, [byte(1, 20)]),
+    entry(3, :read_write, [byte(1, 30), byte(2, 32)]),
+    entry(4, :write_only, [byte(1, 41)]),
+  ])
+}
+
+test "skipped settings are in order, from the lowest address to the highest" {
+  var spare = one_of_each()
+  rights: Rights = each(:read_write, :write_only)
+  report = spare.copy_from(imported([
+    entry(0xffff, rights, [byte(255, 1), byte(1, 1)]),
+    entry(4, rights, [byte(9, 1), byte(1, 1)]),
+    entry(0, rights, [byte(1, 1)]),
+    entry(7, rights, []),
+    entry(2, rights, [byte(2, 1), byte(1, 20)]),
+  ]))
+  expect report.copied == 1 and spare.entries[4] == entry(4, :write_only, [byte(1, 1)]).build()
+  expect skipped(report) == [
+    "0/1 no_such_entry",
+    "2/1 not_writable",
+    "2/2 not_writable",
+    "4/9 no_such_sub_entry",
+    "65535/1 no_such_entry",
+    "65535/255 no_such_entry",
+  ]
+}
+
+fn with_one(rights: Rights, declared: Type, value: Value) -> Dictionary {
+  only = NewSubEntry { sub_index: 1, name: "PIN", declared, sent: SentValue { value } }
+  imported([entry(1, rights, [only])])
+}
+
+test "a write-only setting is only copied where it stays secret, whatever its value is" {
+  pin = Value.integer(each(7, 4711, 65535))
+  zero = Value.integer(0)
+  cases: List<(Rights, Type, Value, Reason?)> = [
+    (:write_only, :uint16, zero, none),
+    (:write_only, :int32, zero, none),
+    (:write_only, :uint8, zero, :write_only),
+    (:write_only, :int16, zero, :write_only),
+    (:write_only, :string, :string(""), :does_not_fit),
+    (:read_write, :uint16, zero, :write_only),
+    (:read_write, :uint8, zero, :write_only),
+    (:read_write, :boolean, :boolean(true), :does_not_fit),
+    (:read_only, :uint16, zero, :not_writable),
+  ]
+
+  for (rights, declared, before, code) in cases {
+    var spare = with_one(rights, declared, before)
+    report = spare.copy_from(with_one(:write_only, :uint16, pin))
+    expect report.skipped.first()?.code == code and report.copied + report.skipped.size == 1
+    expect spare == with_one(rights, declared, if code is none { pin } else { before })
+  }
+}

@@ -87,6 +87,20 @@ pub fn Value.fits(self, declared: Type) -> Bool {
   }
 }
 
+// Whether each value of this type fits the other.
+pub fn Type.always_fits(self, other: Type) -> Bool {
+  if @domain is :integers(lowest, highest) {
+    Value.integer(lowest).fits(other) and Value.integer(highest).fits(other)
+  } else {
+    self == other
+  }
+}
+
+// Whether any value of this type fits the other. Every integer type has 0.
+pub fn Type.may_fit(self, other: Type) -> Bool {
+  self == other or (@domain is :integers(_, _) and other.domain is :integers(_, _))
+}
+
 // The rule for the claims. It goes by the machine's own types, and not by the table above, so that
 // a wrong limit there fails the proof.
 pub spec fn device_can_hold(declared: Type, value: Value) -> Bool {

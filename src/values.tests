@@ -24,6 +24,22 @@ test "a value is never converted to suit another type" {
   expect Value.integer(1).fits(declared) == declared.name.contains("int")
 }
 
+test "a type always fits only those that have its whole range" {
+  holders = Type.all.map(declared => Type.all.filter(other => declared.always_fits(other)))
+  expect holders.map(types => types.map(other => other.name).join(" ")) == [
+    "int8 int16 int32 int64",
+    "int16 int32 int64",
+    "int32 int64",
+    "int64",
+    "int16 int32 int64 uint8 uint16 uint32 uint64",
+    "int32 int64 uint16 uint32 uint64",
+    "int64 uint32 uint64",
+    "uint64",
+    "boolean",
+    "string",
+  ]
+}
+
 test "a string has up to 255 bytes, and no NUL" {
   expect Value.string("").fits(:string) and Value.string("x".repeat(255)).fits(:string)
   expect not Value.string("x".repeat(256)).fits(:string)
