@@ -239,14 +239,19 @@ pub type Change =
   | add(index: u16, new: NewSubEntry)
   | remove(index: u16, sub_index: u8)
   | restore(Baseline)
+  | copy_from(Dictionary)
 
-pub fn Dictionary.apply(edit self, change: Change) {
+// Only a copy has a report.
+pub fn Dictionary.apply(edit self, change: Change) -> CopyReport? {
   match change {
     :writes(writes) => @write_all(writes)
     :add(index, new) => @add_sub_entry(index, new)
     :remove(index, sub_index) => @remove_sub_entry(index, sub_index)
     :restore(baseline) => @restore(baseline)
+    :copy_from(source) => return @copy_from(source)
   }
+
+  none
 }
 
 // ## Terms for the claims

@@ -27,6 +27,7 @@ claim never uses Db.read except [
   storage.list_baselines,
   storage.compare,
   storage.find_baseline,
+  storage.copy_settings,
 ]
 
 // Only staff can call a route that writes, and `staff_role` below makes those the engineers.

@@ -139,6 +139,7 @@ fn set_up_team(name: Str) -> Customer {
   expect ann.delete("{device}/entries/8192/4").status() == 204
   expect save(ann, device, "Week 2").status() == 201
   expect restore(ann, as_imported(device)).status() == 204
+  expect copy_settings(ann, device, import_drive("{name}'s spare")).status() == 200
   Customer {
     people: [ann, tool()],
     refused: [
@@ -1016,6 +1017,191 @@ test "of two saves with one name at once, one is saved, and the other is told wh
     replies = tasks.map_index(2, i => save(client(["ann", "bo"][i]), "/devices/1", "Week 2"))
     expect replies.map(reply => reply.status()).sorted() == [201, 409]
     expect replies.any(reply => reply.contains("name_taken")) and stored_baselines().size == 1
+  })
+}
+
+// ## Copying settings
+
+// The devices are given by their paths.
+fn copy_settings(by: TestClient, source: Str, spare: Str) -> Reply {
+  by.post("{spare}/copy", "\{\"from\": {source.trim_prefix("/devices/")}}")
+}
+
+// Each entry is an index, its rights, and sub-entries such as "1 Speed uint16 900". Returns the
+// device's path.
+fn import_entries(name: Str, entries: [(Int, Str, List<Str>)]) -> Text {
+  items = entries.map(((index, rights, sub_entries)) => {
+    rows = sub_entries.map(sub_entry => {
+      words = sub_entry.words().list()
+      "\{\"sub_index\": {words[0]}, \"name\": \"{words[1]}\", \"type\": \"{words[2]}\", \"value\": {words[3..].join(" ")}}"
+    })
+
+    "\{\"index\": {index}, \"name\": \"Entry\", \"rights\": \"{rights}\", \"sub_entries\": [{rows.join(", ")}]}"
+  })
+
+  body = "\{\"name\": \"{name}\", \"entries\": [{items.join(", ")}]}"
+  "/devices/{engineer().post("/devices", body).int_at("id")}"
+}
+
+// Returns the old drive, which has been tuned, and its spare.
+fn old_drive_and_spare() -> (Text, Text) {
+  ramp: List<Str> = ["1 Speed uint16 1500", "2 Enabled boolean true", `3 Label string "Line A"`]
+  old_drive = import_entries("Old drive", [
+    (4120, "constant", ["1 Serial uint32 111"]),
+    (8192, "read_write", ramp),
+  ])
+  spare = import_entries("Spare", [
+    (4120, "constant", ["1 Serial uint32 222"]),
+    (8192, "read_write", ramp),
+  ])
+  expect push(engineer(), old_drive, [(8192, 1, "900"), (8192, 3, `"Line B"`)]).status() == 204
+  (old_drive, spare)
+}
+
+fn values_at(device: Str, addresses: [Str]) -> List<Text> {
+  addresses.map(address => value_at(device, address))
+}
+
+test "a copy gives the spare the source's settings, and saves no baseline" {
+  with_server(() => {
+    (old_drive, spare) = old_drive_and_spare()
+    before = sheet_rows("{old_drive}/sheet.csv")
+    for _ in 0..2 {
+      reply = copy_settings(engineer(), old_drive, spare)
+      expect reply.status() == 200 and reply.body == `{"copied":3,"skipped":[]}`
+    }
+
+    expect values_at(spare, ["8192/1", "8192/2", "8192/3", "4120/1"])
+      == ["900", "true", `"Line B"`, "222"]
+    expect sheet_rows("{old_drive}/sheet.csv") == before
+    expect listed_baselines(spare) == ["As imported by ann"]
+    expect differences(as_imported(spare)) == ["8192/1 changed", "8192/3 changed"]
+  })
+}
+
+// Returns an item such as "8192/2 does_not_fit" for each.
+fn skipped(reply: Reply) -> List<Text> {
+  List.filled_by(reply.int_at("skipped.size"), at => {
+    item = "skipped.{at}"
+    "{reply.int_at("{item}.index")}/{reply.int_at("{item}.sub_index")} {reply.text_at("{item}.code")}"
+  })
+}
+
+test "a setting that other firmware can't take is listed, and doesn't stop the others" {
+  with_server(() => {
+    source = import_entries("Source", [
+      (
+        8192,
+        "read_write",
+        ["1 Speed uint16 900", "2 A uint16 300", "3 B boolean true", "4 C uint8 5"],
+      ),
+      (8193, "read_write", ["1 A uint8 7"]),
+      (8194, "read_write", ["1 A uint8 8", "2 B uint8 9"]),
+      (8195, "read_only", ["1 A uint8 6"]),
+    ])
+    spare = import_entries("Spare", [
+      (
+        8192,
+        "read_write",
+        ["1 Top-speed int32 0", "2 A uint8 0", "3 B uint8 0", "5 C uint8 1", "6 D uint8 2"],
+      ),
+      (8193, "read_only", ["1 A uint8 0"]),
+      (8195, "read_write", ["1 A uint8 0"]),
+    ])
+    var expected = sheet_rows("{spare}/sheet.csv")
+    expected[1] = "0x2000|Entry|read_write|1|Top-speed|int32|900"
+
+    reply = copy_settings(engineer(), source, spare)
+    expect reply.int_at("copied") == 1 and sheet_rows("{spare}/sheet.csv") == expected
+    expect reply.json_at("skipped.0") == `{"index":8192,"sub_index":2,"code":"does_not_fit"}`
+    expect skipped(reply) == [
+      "8192/2 does_not_fit",
+      "8192/3 does_not_fit",
+      "8192/4 no_such_sub_entry",
+      "8193/1 not_writable",
+      "8194/1 no_such_entry",
+      "8194/2 no_such_entry",
+    ]
+  })
+}
+
+test "a value is copied exactly, and is never converted to fit" {
+  with_server(() => {
+    source = import_entries("Source", [
+      (
+        1,
+        "read_write",
+        [
+          "1 A uint64 18446744073709551615",
+          "2 B uint64 18446744073709551615",
+          "3 C int8 -1",
+          `4 D string "7"`,
+        ],
+      ),
+    ])
+    spare = import_entries("Spare", [
+      (1, "read_write", ["1 A uint64 0", "2 B int64 0", "3 C uint64 0", "4 D uint8 0"]),
+    ])
+    reply = copy_settings(engineer(), source, spare)
+    expect reply.int_at("copied") == 1
+    expect skipped(reply) == ["1/2 does_not_fit", "1/3 does_not_fit", "1/4 does_not_fit"]
+    expect values_at(spare, ["1/1", "1/2", "1/3", "1/4"]) == ["18446744073709551615", "0", "0", "0"]
+    expect copy_settings(engineer(), import_entries("Empty", []), spare).body
+      == `{"copied":0,"skipped":[]}`
+  })
+}
+
+test "a copy needs an engineer, and two devices that exist and differ" {
+  with_server(() => {
+    (old_drive, spare) = old_drive_and_spare()
+    (ann, unknown, before) = (engineer(), "/devices/99", stored_entries())
+    expect refusal(copy_settings(ann, unknown, spare)) == "404 no_such_device"
+    expect refusal(copy_settings(ann, old_drive, unknown)) == "404 no_such_device"
+    expect refusal(copy_settings(ann, unknown, unknown)) == "404 no_such_device"
+    expect refusal(copy_settings(ann, spare, spare)) == "422 same_device"
+    for body in [`{}`, `{"from": "Old drive"}`] {
+      expect ann.post("{spare}/copy", body).status() == 400
+    }
+
+    expect copy_settings(tool(), old_drive, spare).status() == 403
+    expect copy_settings(anonymous(), old_drive, spare).status() == 401
+    expect stored_entries() == before
+  })
+}
+
+test "a copy that's retried under its key gets the first reply, and doesn't undo a later write" {
+  with_server(() => {
+    (old_drive, spare) = old_drive_and_spare()
+    ann = engineer().with_header("idempotency-key", "first")
+    expect copy_settings(ann, old_drive, spare).status() == 200
+    expect push(engineer(), spare, [(8192, 1, "5")]).status() == 204
+    expect engineer().delete("{old_drive}/entries/8192/3").status() == 204
+    expect copy_settings(ann, old_drive, spare).body == `{"copied":3,"skipped":[]}`
+    expect value_at(spare, "8192/1") == "5"
+
+    expect copy_settings(engineer().with_header("idempotency-key", "second"), old_drive, spare).body
+      == `{"copied":2,"skipped":[]}`
+    expect values_at(spare, ["8192/1", "8192/3", "8192/0"]) == ["900", `"Line B"`, "3"]
+  })
+}
+
+test "a write-only setting reaches the spare's write-only entry, and nowhere that shows it" {
+  with_server(() => {
+    source = import_entries("Source", [
+      (1, "write_only", [`1 Password string "sesame"`]),
+      (2, "write_only", [`1 Password string "sesame"`]),
+      (3, "read_write", [`1 Label string "Line B"`]),
+    ])
+    spare = import_entries("Spare", [
+      (1, "write_only", [`1 Password string ""`]),
+      (2, "read_write", [`1 Label string ""`]),
+      (3, "write_only", [`1 Password string ""`]),
+    ])
+    reply = copy_settings(engineer(), source, spare)
+    expect reply.int_at("copied") == 2 and skipped(reply) == ["2/1 write_only"]
+    expect test_db.rows(
+      "select sub_entries -> 0 -> 1 ->> 'value' from entry where device_id = 2 order by index"
+    ) == [["sesame"], [""], ["Line B"]]
   })
 }
 

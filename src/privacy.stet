@@ -87,6 +87,7 @@ pub fn changes_agree(edit a: Dictionary, edit b: Dictionary, change: Change) -> 
     :add(index, new) => additions_agree(edit a, edit b, index, new)
     :remove(index, sub_index) => removals_agree(edit a, edit b, index, sub_index)
     :restore(baseline) => restores_agree(edit a, edit b, baseline)
+    :copy_from(_) => answers_agree(edit a, edit b, change)
   }
 }
 
@@ -204,10 +205,11 @@ fn restores_agree(edit a: Dictionary, edit b: Dictionary, baseline: Baseline) ->
 
 // Makes the change to both, and returns whether they got the same answer.
 fn answers_agree(edit a: Dictionary, edit b: Dictionary, change: Change) -> Bool {
-  refusal_from(() => a.apply(change)) == refusal_from(() => b.apply(change))
+  answer_to(edit a, change) == answer_to(edit b, change)
 }
 
-fn refusal_from(change: fn() fails Refusal) -> Refusal? {
-  change() catch refusal { return refusal }
-  none
+type Answer = done(CopyReport?) | refused(Refusal)
+
+fn answer_to(edit dictionary: Dictionary, change: Change) -> Answer {
+  :done(dictionary.apply(change) catch refusal { return :refused(refusal) })
 }

@@ -7,7 +7,7 @@ import server/owned
 import server/sheets
 import server/verbs { Verbs }
 import ./access { Engineer, EngineerOrTool }
-import ./dictionaries { Change, Comparison, NewDevice, NewSubEntry, Refusal, Write }
+import ./dictionaries { Change, Comparison, CopyReport, NewDevice, NewSubEntry, Refusal, Write }
 import ./entries { Listing, Name, Reading, Reason }
 import ./review_sheet
 import ./storage { ListedBaseline, ListedDevice }
@@ -32,12 +32,13 @@ pub fn add_routes(edit router: http.Router<Text>) {
       large.change("POST /devices/:id/writes", write_batch)
     })
 
-    // These handle a baseline as well, which may be as large as the dictionary.
+    // These handle a baseline or a second dictionary as well, which may be just as large.
     whole.with(http.Options { cpu: 20s }, both => {
       both.change("POST /devices/:id/baselines", save_baseline)
       both.read("GET /devices/:id/baselines/:baseline/differences", read_differences)
       both.read("GET /devices/:id/baselines/:baseline/differences.csv", download_differences)
       both.change("POST /devices/:id/baselines/:baseline/restore", restore_baseline)
+      both.change("POST /devices/:id/copy", copy_settings)
     })
   })
 }
@@ -148,6 +149,14 @@ fn download_differences(_: Engineer, id: Int, baseline: Int) -> http.Response {
 
 fn restore_baseline(_: Engineer, edit tx: Tx, id: Int, baseline: Int) {
   storage.restore_baseline(edit tx, id, baseline) catch Refusal(refusal) { fail refused(refusal) }
+}
+
+// ## Copying
+
+data Source is Json { from: Int }
+
+fn copy_settings(_: Engineer, edit tx: Tx, id: Int, source: Source) -> CopyReport {
+  storage.copy_settings(edit tx, source.from, id) catch Refusal(refusal) { fail refused(refusal) }
 }
 
 // ## Refusals

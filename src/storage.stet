@@ -6,7 +6,7 @@ import json { Json }
 import sql { Row }
 import server/db { Tx }
 import server/db_group
-import ./dictionaries { Baseline, Change, Comparison, Dictionary, NewDevice, Refusal }
+import ./dictionaries { Baseline, Change, Comparison, CopyReport, Dictionary, NewDevice, Refusal }
 import ./entries { Entry, Listing, Name, Reading }
 
 fn declare_tables(edit dictionary: Dictionary, edit tables: db_group.Tables) {
@@ -15,10 +15,10 @@ fn declare_tables(edit dictionary: Dictionary, edit tables: db_group.Tables) {
 }
 
 // These claims are proved for each change that the program passes.
-fn keep_rules<E>(
+fn keep_rules<T: Owned, E>(
   edit dictionary: Dictionary,
-  change: pure fn(edit Dictionary) fails E | error.Error,
-) {
+  change: pure fn(edit Dictionary) -> T fails E | error.Error,
+) -> T {
   // Each sub-entry zero is its entry's count, and each value fits its type.
   claim if succeeds and (old dictionary).is_valid() { dictionary.is_valid() }
 
@@ -48,14 +48,14 @@ fn keep_rules<E>(
   change(edit dictionary)
 }
 
-// Locks the device's dictionary until the transaction ends, saves what `change` does to it, and
-// returns it. If `change` fails, nothing is saved.
-fn update<E>(
+// Locks the device's dictionary until the transaction ends, and saves what `change` does to it.
+// Returns what `change` returns, and the dictionary. If `change` fails, nothing is saved.
+fn update<T: Owned, E>(
   edit tx: Tx,
   device_id: Int,
-  change: pure fn(edit Dictionary) fails E | error.Error,
-) -> Dictionary {
-  (_, saved) = db_group.update(
+  change: pure fn(edit Dictionary) -> T fails E | error.Error,
+) -> (T, Dictionary) {
+  db_group.update(
     edit tx,
     db_group.key(["{device_id}"]),
     Dictionary {},
@@ -63,7 +63,6 @@ fn update<E>(
     Dictionary.is_valid,
     dictionary => keep_rules(edit dictionary, change),
   )
-  saved
 }
 
 // Saves the device with its first baseline, and returns the device's id.
@@ -72,7 +71,7 @@ pub fn import_device(edit tx: Tx, new: NewDevice, imported_by: Str) -> Int {
 
   // Only the unique key can tell that a name is taken, since another import may not have committed
   // yet. Outside a savepoint, the database's own refusal would be the reply, even if it's caught.
-  imported = tx.savepoint(nested => update(edit nested, device_id, dictionary => {
+  (_, imported) = tx.savepoint(nested => update(edit nested, device_id, dictionary => {
     if dictionary.device is not none or not dictionary.entries.is_empty() {
       panic("a new id has no rows yet")
     }
@@ -95,6 +94,24 @@ pub fn change_device(edit tx: Tx, device_id: Int, change: Change) {
     if dictionary.device is none { fail no_such_device() }
     dictionary.apply(change)
   })
+}
+
+// Both dictionaries are locked, so that two copies in opposite directions can't swap their values.
+pub fn copy_settings(edit tx: Tx, source_id: Int, spare_id: Int) -> CopyReport {
+  // Only a copy locks two dictionaries. It first takes its turn with other copies by the devices'
+  // rows, in order of id, so it can't deadlock. A stronger lock would stop a baseline's insert.
+  found = tx.all<Int>(
+    "select id from device where id in ({source_id}, {spare_id}) order by id for no key update"
+  )
+  if not found.has(source_id) or not found.has(spare_id) { fail no_such_device() }
+  if source_id == spare_id {
+    fail error.new(422, "a device can't be copied to itself", code: "same_device")
+  }
+
+  (_, source) = update(edit tx, source_id, _ => {})
+  change = Change.copy_from(source)
+  (report, _) = update(edit tx, spare_id, spare => spare.apply(change))
+  report else panic("a copy has a report")
 }
 
 pub data ListedDevice is Json, Row { id: Int, name: Text }
@@ -156,7 +173,7 @@ fn insert_baseline(
 
 // Returns the new baseline's id.
 pub fn save_baseline(edit tx: Tx, device_id: Int, name: Name, saved_by: Str) -> Int {
-  locked = update(edit tx, device_id, dictionary => {
+  (_, locked) = update(edit tx, device_id, dictionary => {
     if dictionary.device is none { fail no_such_device() }
   })
 
