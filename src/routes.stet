@@ -1,13 +1,15 @@
 // The HTTP API.
 import error
 import json { Json }
-import server/db { Page, Tx }
-import server/http { Created }
+import server/db { NoNote, Page, Tx }
+import server/http { Created, Noted }
 import server/owned
 import server/sheets
 import server/verbs { Verbs }
 import ./access { Engineer, EngineerOrTool }
-import ./dictionaries { Change, Comparison, CopyReport, NewDevice, NewSubEntry, Refusal, Write }
+import ./dictionaries {
+  Change, Comparison, CopyReport, NewDevice, NewSubEntry, Refusal, Skipped, Write,
+}
 import ./entries { Listing, Name, Reading, Reason }
 import ./review_sheet
 import ./storage { ListedBaseline, ListedDevice }
@@ -38,7 +40,7 @@ pub fn add_routes(edit router: http.Router<Text>) {
       both.read("GET /devices/:id/baselines/:baseline/differences", read_differences)
       both.read("GET /devices/:id/baselines/:baseline/differences.csv", download_differences)
       both.change("POST /devices/:id/baselines/:baseline/restore", restore_baseline)
-      both.change("POST /devices/:id/copy", copy_settings)
+      both.change_then("POST /devices/:id/copy", copy_settings, report_copy)
     })
   })
 }
@@ -155,8 +157,25 @@ fn restore_baseline(_: Engineer, edit tx: Tx, id: Int, baseline: Int) {
 
 data Source is Json { from: Int }
 
-fn copy_settings(_: Engineer, edit tx: Tx, id: Int, source: Source) -> CopyReport {
-  storage.copy_settings(edit tx, source.from, id) catch Refusal(refusal) { fail refused(refusal) }
+// What's kept of a copy for its retries. The library keeps no reply of over 1 MiB, and a report can
+// be 1.2 MB. Without its items' field names it's about half of that.
+data KeptReport { copied: Int, skipped: List<(u16, u8, Reason)> }
+KeptReport is Json { is_saved = true }
+
+fn copy_settings(_: Engineer, edit tx: Tx, id: Int, source: Source) -> Noted<NoNote, KeptReport> {
+  report = storage.copy_settings(edit tx, source.from, id) catch Refusal(refusal) {
+    fail refused(refusal)
+  }
+
+  skipped = report.skipped.map(item => (item.index, item.sub_index, item.code))
+  Noted { note: (), reply: KeptReport { copied: report.copied, skipped } }
+}
+
+fn report_copy(_: Engineer, edit _tx: Tx, kept: KeptReport) -> CopyReport? {
+  CopyReport {
+    copied: kept.copied,
+    skipped: kept.skipped.map(((index, sub_index, code)) => Skipped { index, sub_index, code }),
+  }
 }
 
 // ## Refusals

@@ -40,9 +40,11 @@ def wait_until_listening(server, port):
     raise AssertionError("the server didn't start")
 
 
-def call(status, method, path, body=None, port=PORTS[0]):
+def call(status, method, path, body=None, port=PORTS[0], key=None):
     """Returns the reply's body, which has to come with this status. Bytes are sent as they are."""
     headers = {"Content-Type": "application/json", "Authorization": f"Bearer {TOKEN}"}
+    if key:
+        headers["Idempotency-Key"] = key
     sent = json.dumps(body, ensure_ascii=False).encode() if isinstance(body, dict) else body
     began = time.monotonic()
     connection = http.client.HTTPConnection("127.0.0.1", port, timeout=120)
