@@ -1218,6 +1218,7 @@ type Action =
   | import_other(model.OtherName)
   | save(model.BaselineName)
   | restore(u8)
+  | copy_from(model.Source)
 
 type Actions = List<Action> where it.size <= 12
 
@@ -1233,6 +1234,7 @@ fn Action.change(self, device: model.Device) -> model.Change {
     :import_other(other) => :import_other(other)
     :save(baseline) => :save(baseline)
     :restore(choice) => :restore(choice % device.baselines.size)
+    :copy_from(source) => :copy_from(source)
   }
 }
 
@@ -1249,8 +1251,10 @@ fn send(by: TestClient, change: model.Change) -> Text {
     :import_other(other) => by.post("/devices", "\{\"name\": \"{other.name}\", \"entries\": []}")
     :save(baseline) => save(by, "/devices/1", baseline.name)
     :restore(position) => restore(by, baseline_paths("/devices/1")[position])
+    :copy_from(source) => copy_settings(by, "/devices/{2 + source}", "/devices/1")
   }
 
+  if reply.status() == 200 { return "200 {reply.body}" }
   if reply.status() < 300 { "{reply.status()}" } else { refusal(reply) }
 }
 
@@ -1277,7 +1281,7 @@ fn server_state() -> model.State {
   // Only the database can say whether a write-only value was saved.
   secrets = test_db.rows("""
     select (pair -> 1 -> 'value')::text from entry, jsonb_array_elements(sub_entries) pair
-    where rights = 'write_only' order by pair -> 0
+    where device_id = 1 and rights = 'write_only' order by pair -> 0
     """)
   model.State {
     entries: List.filled_by(model.rights.size, at => tool().get("/devices/1/entries/{at}").body),
@@ -1290,18 +1294,47 @@ fn server_state() -> model.State {
   }
 }
 
+// The device is 1, and its sources are 2 to 5.
+fn import_with_sources(device: model.Device) {
+  expect engineer().post("/devices", device.import_body()).status() == 201
+  for source in 0..=3 {
+    expect engineer().post("/devices", device.source_body(source)).status() == 201
+  }
+}
+
 test "the server agrees with a plain list of sub-entries" (
   addresses: List<model.Write>,
+  offered: List<model.Sample>,
   actions: Actions,
 ) {
   set_time_limit(5m)
   with_server(() => {
-    var expected = model.Device.at(addresses)
-    expect engineer().post("/devices", expected.import_body()).status() == 201
+    var expected = model.Device.at(addresses, offered)
+    import_with_sources(expected)
     expect server_state() == expected.state()
     for action in actions {
       change = action.change(expected)
       expect send(engineer(), change) == expected.answer(change)
+      expect server_state() == expected.state()
+    }
+  })
+}
+
+// Drawn devices seldom share an address, so here each value meets each type, under all rights.
+test "a copy agrees with the model for every pair of types" {
+  set_time_limit(5m)
+  held = each(model.Sample.zero, :negative, :widest, :yes, :word)
+  first = 3 * each(0..3)
+  offered = List.filled_by(15, at => model.Sample.all[(first + at % 3) % model.Sample.all.size])
+  addresses =
+    List.filled_by(12, at => model.Write { index: at / 3, sub_index: 1 + at % 3, value: held })
+  with_server(() => {
+    var expected = model.Device.at(addresses, offered)
+    import_with_sources(expected)
+
+    // The secrets go first, or a copy of one might only repeat what was there.
+    for source in [1, 2, 0, 3] {
+      expect send(engineer(), :copy_from(source)) == expected.answer(:copy_from(source))
       expect server_state() == expected.state()
     }
   })
@@ -1337,6 +1370,7 @@ fn explained_in_turn(
 // Each change races a copy of itself, and the change before it.
 test "changes that overlap are answered and saved as if they had taken turns" (
   addresses: List<model.Write>,
+  offered: List<model.Sample>,
   drawn: Actions,
 ) {
   set_time_limit(5m)
@@ -1348,14 +1382,15 @@ test "changes that overlap are answered and saved as if they had taken turns" (
     :fair_add(is_secret: false, 1, :zero),
     :write(write),
     :fair_batch([write]),
+    :copy_from(0),
     :save(:week),
     :remove(0, 1),
     :restore(1),
   ]
   actions = every_kind + drawn
   with_server(() => {
-    var expected = model.Device.at(addresses)
-    expect engineer().post("/devices", expected.import_body()).status() == 201
+    var expected = model.Device.at(addresses, offered)
+    import_with_sources(expected)
     for at, action in actions {
       changes = [action, action, actions[max(at - 1, 0)]].map(raced => raced.change(expected))
       answers = tasks.map_index(3, i => send(client(["ann", "bo", "ann"][i]), changes[i]))

@@ -40,12 +40,19 @@ pub type BaselineName = week | trial
 // It has the rows of entry 0, which is the read-write one.
 pub data Baseline { name: Text, rows: List<Row> }
 
+// There are four devices to copy from. They have the same rows, and an entry at every index, but
+// each gives it other rights.
+pub type Source = Int where 0 <= it <= 3
+
+fn rights_in(source: Source, index: Int) -> Str { rights[(index + source) % rights.size] }
+
 // The rows and baselines are in the order that they were added. Of the other devices, it knows only
-// the names.
+// the names and the sources' rows.
 pub data Device {
   rows: List<Row> = [],
   baselines: List<Baseline> = [],
   others: List<OtherName> = [],
+  source_rows: List<Row> = [],
 }
 
 fn Device.find(self, index: Int, sub_index: Int) -> Int? {
@@ -56,9 +63,14 @@ fn Device.rows_of(self, index: Int) -> List<Row> {
   @rows.filter(row => row.index == index).sorted_by(row => row.sub_index)
 }
 
-// Makes a device that can be imported, of the addresses that can be in one.
-pub fn Device.at(addresses: [Write]) -> Device {
+// Makes a device that can be imported, of the addresses that can be in one. The sources have the
+// values in `offered`, at one address after another.
+pub fn Device.at(addresses: [Write], offered: [Sample]) -> Device {
   var device = Device {}
+  for at, value in offered.first_items(15) {
+    device.source_rows.push(Row { index: at / 3, sub_index: 1 + at % 3, like: value, value })
+  }
+
   for Write { index, sub_index, value } in addresses {
     if index < rights.size and sub_index != 0 and device.find(index, sub_index) is none {
       device.rows.push(Row { index, sub_index, like: value, value })
@@ -125,6 +137,45 @@ fn Device.restore(edit self, position: Int) {
   @rows = @rows.filter(row => row.index != 0) + @baselines[position].rows
 }
 
+// Returns the code that a single write would be refused with.
+fn Device.code_for(self, row: Row, value: Sample) -> Text? {
+  var trial = copy self
+  trial.write_all([Write { index: row.index, sub_index: row.sub_index, value }]) catch refused {
+    return refused.answer[4..]
+  }
+
+  none
+}
+
+// A secret is told only what every value of its type would be, and can't go where it's readable.
+fn Device.code_for_secret(self, row: Row) -> Text? {
+  of_its_type = Sample.all.filter(sample => sample.types.has(row.declared()))
+  codes = of_its_type.map(sample => @code_for(row, sample))
+  if codes.any(code => code != codes[0]) { return "write_only" }
+  if codes[0] is none and rights[row.index] != "write_only" { "write_only" } else { codes[0] }
+}
+
+// Returns the reply's body.
+fn Device.copy_from(edit self, source: Source) -> Text {
+  var writes = List<Write>(), skipped = List<Text>()
+  for row in @source_rows {
+    code = match rights_in(source, row.index) {
+      "read_write" => @code_for(row, row.value)
+      "write_only" => @code_for_secret(row)
+      else => continue
+    }
+
+    if code is some(why) {
+      skipped.push("\{\"index\":{row.index},\"sub_index\":{row.sub_index},\"code\":\"{why}\"}")
+    } else {
+      writes.push(Write { index: row.index, sub_index: row.sub_index, value: row.value })
+    }
+  }
+
+  @write_all(writes)
+  "\{\"copied\":{writes.size},\"skipped\":[{skipped.join(",")}]}"
+}
+
 pub type Change =
   | batch(List<Write>)
   | write(Write)
@@ -133,8 +184,10 @@ pub type Change =
   | import_other(OtherName)
   | save(BaselineName)
   | restore(position: Int)
+  | copy_from(Source)
 
-// Makes the change if it's allowed, and returns the status, with the code if it's refused.
+// Makes the change if it's allowed, and returns the status, with the code if it's refused, or with
+// a copy's reply.
 pub fn Device.answer(edit self, change: Change) -> Text {
   {
     match change {
@@ -145,6 +198,7 @@ pub fn Device.answer(edit self, change: Change) -> Text {
       :import_other(name) => @import_other(name)
       :save(name) => @save(name.name)
       :restore(position) => @restore(position)
+      :copy_from(source) => return "200 {@copy_from(source)}"
     }
   } catch refused {
     return refused.answer
@@ -165,24 +219,37 @@ pub fn Device.allowed(self, writes: [Write]) -> List<Write> {
 
 // ## What's sent and shown
 
-fn entry_json(index: Int, sub_entries: [Text]) -> Text {
-  "\{\"index\":{index},\"name\":\"Entry {index}\",\"rights\":\"{rights[index]}\",\"sub_entries\":[{sub_entries.join(",")}]}"
+fn entry_json(index: Int, its_rights: Str, sub_entries: [Text]) -> Text {
+  "\{\"index\":{index},\"name\":\"Entry {index}\",\"rights\":\"{its_rights}\",\"sub_entries\":[{sub_entries.join(",")}]}"
 }
 
 // The entries and their rows are out of order.
 pub fn Device.import_body(self) -> Text {
   entries = List.filled_by(rights.size, index => {
-    entry_json(index, @rows.filter(row => row.index == index).map(row => row.json()))
+    entry_json(index, rights[index], @rows.filter(row => row.index == index).map(row => row.json()))
   })
 
   "\{\"name\":\"Model\",\"entries\":[{entries.reversed().join(",")}]}"
+}
+
+pub fn Device.source_body(self, source: Source) -> Text {
+  entries = List.filled_by(5, index => {
+    rows = @source_rows.filter(row => row.index == index).map(row => row.json())
+    entry_json(index, rights_in(source, index), rows.reversed())
+  })
+
+  "\{\"name\":\"Source {source}\",\"entries\":[{entries.reversed().join(",")}]}"
 }
 
 fn Device.entry_reply(self, index: Int) -> Text {
   rows = @rows_of(index)
   zero =
     "\{\"sub_index\":0,\"name\":\"Number of sub-entries\",\"type\":\"uint8\",\"value\":{rows.size}}"
-  entry_json(index, [zero] + rows.map(row => row.json(has_value: rights[index] != "write_only")))
+  entry_json(
+    index,
+    rights[index],
+    [zero] + rows.map(row => row.json(has_value: rights[index] != "write_only")),
+  )
 }
 
 // The rows below the headings, with a bar between the cells.
@@ -262,7 +329,11 @@ pub fn Device.state(self) -> State {
     entries: List.filled_by(rights.size, index => @entry_reply(index)),
     sheet_rows: @sheet_rows(),
     secrets: @rows_of(1).map(row => "{row.value.json}"),
-    names: (["Model"] + @others.map(other => "{other.name}")).sorted(),
+    names: (
+      ["Model"]
+        + List.filled_by(4, source => "Source {source}")
+        + @others.map(other => "{other.name}")
+    ).sorted(),
     baselines: @baselines.map(baseline => @compared(baseline)),
   }
 }
