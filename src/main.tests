@@ -464,6 +464,18 @@ test "no reply on any route depends on a write-only value" {
     expect push(bo, "/devices/1", [(1, 1, `"sesame"`), (1, 2, "0"), (1, 0, "0")]).status() == 422
     expect save(bo, "/devices/1", "Lock").status() == 201
     expect restore(bo, "/devices/1/baselines/1").status() == 204
+
+    // One spare would show the secrets. The other's number is too narrow for one world's.
+    for spare in [
+      lock.replace("Lock", "Open").replace("write_only", "read_write"),
+      lock.replace("Lock", "Narrow").replace("int64", "int8"),
+    ] {
+      path = "/devices/{bo.post("/devices", spare).int_at("id")}"
+      expect copy_settings(bo, "/devices/1", path).status() == 200
+      expect copy_settings(tool(), "/devices/1", path).status() == 403
+      worlds.also_get(["{path}/entries/1", "{path}/sheet.csv"])
+    }
+
     worlds.also_get([
       "/devices/1/baselines/1/differences", "/devices/1/baselines/1/differences.csv",
     ])
@@ -1202,6 +1214,66 @@ test "a write-only setting reaches the spare's write-only entry, and nowhere tha
     expect test_db.rows(
       "select sub_entries -> 0 -> 1 ->> 'value' from entry where device_id = 2 order by index"
     ) == [["sesame"], [""], ["Line B"]]
+  })
+}
+
+// It has one number at 1/1 and 2/1. Returns its path.
+fn import_pair(name: Str, n: Int) -> Text {
+  row = "1 Step uint8 {n}"
+  import_entries(name, [(1, "read_write", [row]), (2, "read_write", [row])])
+}
+
+fn pair_of(device: Str) -> List<Text> { values_at(device, ["1/1", "2/1"]) }
+
+fn set_pair(device: Str, n: Int) {
+  number = "{n}"
+  expect push(engineer(), device, [(1, 1, number), (2, 1, number)]).status() == 204
+}
+
+test "whatever fails, a copy is saved whole or not at all, and a retry gets its report" {
+  set_time_limit(5m)
+  with_server(() => {
+    (source, spare) = (import_pair("Source", 7), import_pair("Spare", 0))
+    ann = engineer().with_header("idempotency-key", "first")
+    reply = simulate(() => copy_settings(ann, source, spare))
+    stored = test_db.rows(
+      "select distinct sub_entries -> 0 -> 1 ->> 'value' from entry where device_id = 2"
+    )
+    expect stored == [["7"]] or (stored == [["0"]] and reply.end is not :status(200))
+    expect becomes_true(1m, () => copy_settings(ann, source, spare).end is :status(200))
+    expect copy_settings(ann, source, spare).body == `{"copied":2,"skipped":[]}`
+    expect pair_of(spare) == ["7", "7"]
+  })
+}
+
+test "a copy never has part of a batch" {
+  set_time_limit(5m)
+  with_server(() => {
+    (source, spare) = (import_pair("Source", 0), import_pair("Spare", 0))
+    for round in 1..=6 {
+      // The tasks start in another order in each round.
+      _ = tasks.map_index(3, i => {
+        if (i + round) % 3 == 0 {
+          expect copy_settings(client("bo"), source, spare).int_at("copied") == 2
+        } else {
+          set_pair(source, 10 * round + i)
+        }
+      })
+
+      pair = pair_of(spare)
+      expect pair[0] == pair[1]
+    }
+  })
+}
+
+test "copies in opposite directions take turns, and don't swap the values" {
+  with_server(() => {
+    devices = [import_pair("First", 1), import_pair("Second", 2)]
+    statuses = tasks.map_index(2, i => {
+      copy_settings(client(["ann", "bo"][i]), devices[i], devices[1 - i]).status()
+    })
+
+    expect statuses == [200, 200] and pair_of(devices[0]) == pair_of(devices[1])
   })
 }
 

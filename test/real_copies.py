@@ -1,9 +1,10 @@
 #!/usr/bin/env python3
 # Runs two copies of the built server on one database, to copy the settings of the largest
-# dictionaries.
+# dictionaries, and in real races.
 import csv
 import io
 import json
+from concurrent.futures import ThreadPoolExecutor
 
 from harness import PORTS, call, entry, import_device, sub_entry, two_servers
 
@@ -74,7 +75,50 @@ def try_full_dictionaries(width):
     assert values(spare) == [first] * len(indexes) * width
 
 
+def import_pair(name):
+    return import_device(name, [entry(index, [sub_entry(1, "uint16", 0)]) for index in (1, 2)])
+
+
+def set_both(device, n, port=PORTS[0]):
+    writes = [{"index": index, "sub_index": 1, "value": n} for index in (1, 2)]
+    call(204, "POST", f"{device}/writes", {"writes": writes}, port)
+
+
+def race_batches():
+    """The source only counts up, so the spare can't go back, however the copies overlap."""
+    source, spare = import_pair("Counted"), import_pair("Follower")
+
+    def follow(port):
+        last = 0
+        for _ in range(50):
+            copy(source, spare, port)
+            first, second = map(int, values(spare))
+            assert last <= first == second, (last, first, second)
+            last = first
+
+    with ThreadPoolExecutor(5) as pool:
+        counting = pool.submit(lambda: [set_both(source, n) for n in range(1, 300)])
+        list(pool.map(follow, PORTS * 2))
+        counting.result()
+
+
+def race_opposite_copies():
+    """Whichever goes first, the other copies its values back. Saves compete for the same locks."""
+    left, right = import_pair("Left"), import_pair("Right")
+    with ThreadPoolExecutor(4) as pool:
+        for n in range(1, 50):
+            set_both(left, n)
+            set_both(right, 1000 + n)
+            jobs = [pool.submit(copy, left, right, PORTS[0]), pool.submit(copy, right, left, PORTS[1])]
+            jobs += [pool.submit(call, 201, "POST", f"{it}/baselines", {"name": f"Try {n}"}) for it in (left, right)]
+            for job in jobs:
+                job.result()
+            assert values(left) == values(right)
+
+
 with two_servers():
+    race_batches()
+    race_opposite_copies()
     try_full_of_bytes()
     try_longest_reply()
     for width in (0, 1, 249):
