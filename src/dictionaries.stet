@@ -243,6 +243,8 @@ pub type Change =
 
 // Only a copy has a report.
 pub fn Dictionary.apply(edit self, change: Change) -> CopyReport? {
+  claim if succeeds and (old self).is_valid() { @is_valid() }
+
   match change {
     :writes(writes) => @write_all(writes)
     :add(index, new) => @add_sub_entry(index, new)

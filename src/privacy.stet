@@ -80,14 +80,14 @@ pub fn changes_agree(edit a: Dictionary, edit b: Dictionary, change: Change) -> 
   claim are_alike(a, b)
 
   // Without this, a new case could pass by doing nothing.
-  claim answers_agree(change: change) returned true
+  claim answers_agree(to_a: change, to_b: change) returned true
 
   match change {
     :writes(writes) => batches_agree(edit a, edit b, writes)
     :add(index, new) => additions_agree(edit a, edit b, index, new)
     :remove(index, sub_index) => removals_agree(edit a, edit b, index, sub_index)
     :restore(baseline) => restores_agree(edit a, edit b, baseline)
-    :copy_from(_) => answers_agree(edit a, edit b, change)
+    :copy_from(source) => copies_agree(edit a, edit b, source, source)
   }
 }
 
@@ -119,7 +119,7 @@ fn batches_agree(edit a: Dictionary, edit b: Dictionary, writes: List<Write>) ->
     )
   }
 
-  is_same = answers_agree(edit a, edit b, :writes(writes))
+  is_same = answers_agree(edit a, edit b, :writes(writes), :writes(writes))
 
   // The batch's claims go by address, so compare the two that way first.
   prove every index: u16, sub_index: u8 {
@@ -169,7 +169,7 @@ fn additions_agree(edit a: Dictionary, edit b: Dictionary, index: u16, new: NewS
     == b.entries.values().map(entry => entry.sub_zero)
   prove a.size() == b.size()
 
-  answers_agree(edit a, edit b, :add(index, new))
+  answers_agree(edit a, edit b, :add(index, new), :add(index, new))
 }
 
 fn removals_agree(edit a: Dictionary, edit b: Dictionary, index: u16, sub_index: u8) -> Bool
@@ -178,7 +178,7 @@ fn removals_agree(edit a: Dictionary, edit b: Dictionary, index: u16, sub_index:
   claim result
   claim are_alike(a, b)
 
-  is_same = answers_agree(edit a, edit b, :remove(index, sub_index))
+  is_same = answers_agree(edit a, edit b, :remove(index, sub_index), :remove(index, sub_index))
 
   // Only the entry that's named can have changed.
   prove a.entries.keys() == b.entries.keys()
@@ -200,12 +200,77 @@ fn restores_agree(edit a: Dictionary, edit b: Dictionary, baseline: Baseline) ->
     == b.entries.keys().map(index => 1 + sub_zero_if_restored(b, baseline, index))
   prove count_if_restored(a, baseline) == count_if_restored(b, baseline)
 
-  answers_agree(edit a, edit b, :restore(baseline))
+  answers_agree(edit a, edit b, :restore(baseline), :restore(baseline))
 }
 
-// Makes the change to both, and returns whether they got the same answer.
-fn answers_agree(edit a: Dictionary, edit b: Dictionary, change: Change) -> Bool {
-  answer_to(edit a, change) == answer_to(edit b, change)
+// A copy carries write-only values of its own, so here the two sources differ in those too.
+pub fn copies_agree(
+  edit a: Dictionary,
+  edit b: Dictionary,
+  from_a: Dictionary,
+  from_b: Dictionary,
+) -> Bool fails nothing {
+  proved require are_alike(a, b), are_alike(from_a, from_b)
+  claim result
+  claim are_alike(a, b)
+
+  prove every index: u16, sub_index: u8 {
+    is_setting(from_a, index, sub_index) == is_setting(from_b, index, sub_index)
+      and obstacle(a, from_a, index, sub_index) == obstacle(b, from_b, index, sub_index)
+  }
+
+  // Each copy makes its list too, so this leaves out no call that returns.
+  (settings_a, settings_b) = (from_a.settings(), from_b.settings())
+  prove every at: Address { settings_a.has(at) == settings_b.has(at) } by {
+    prove at == Address { index: at.index, sub_index: at.sub_index }
+  }
+
+  proof same_members_sorted(settings_a, settings_b, is_lower)
+  prove skipped_among(settings_a, a, from_a) == skipped_among(settings_b, b, from_b)
+
+  prove every index: u16, sub_index: u8 {
+    sub_entries_are_alike(
+      after_copy(a, from_a, index, sub_index),
+      after_copy(b, from_b, index, sub_index),
+      is_secret: a.entries.get(index)?.rights == Rights.write_only,
+    )
+  }
+
+  is_same = answers_agree(edit a, edit b, :copy_from(from_a), :copy_from(from_b))
+
+  prove every index: u16, sub_index: u8 {
+    sub_entry_at(a, index, sub_index) == after_copy(old a, from_a, index, sub_index)
+      and sub_entry_at(b, index, sub_index) == after_copy(old b, from_b, index, sub_index)
+  }
+
+  prove every index: u16, sub_index: u8 {
+    sub_entries_are_alike(
+      sub_entry_at(a, index, sub_index),
+      sub_entry_at(b, index, sub_index),
+      is_secret: a.entries.get(index)?.rights == Rights.write_only,
+    )
+  }
+
+  prove every index, entry in a.entries {
+    b.entries.get(index) is some(other) and entries_are_alike(entry, other)
+  } by {
+    if u16.of(index) is some(named) {
+      prove every sub_index: u8 {
+        entry.sub_entries.value.get(sub_index) == sub_entry_at(a, named, sub_index)
+          and b.entries[index].sub_entries.value.get(sub_index) == sub_entry_at(b, named, sub_index)
+      }
+    } else {
+      prove identical(a.entries.get(index), (old a).entries.get(index))
+      prove identical(b.entries.get(index), (old b).entries.get(index))
+    }
+  }
+
+  is_same
+}
+
+// Makes a change to each, and returns whether they got the same answer.
+fn answers_agree(edit a: Dictionary, edit b: Dictionary, to_a: Change, to_b: Change) -> Bool {
+  answer_to(edit a, to_a) == answer_to(edit b, to_b)
 }
 
 type Answer = done(CopyReport?) | refused(Refusal)

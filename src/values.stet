@@ -89,16 +89,33 @@ pub fn Value.fits(self, declared: Type) -> Bool {
 
 // Whether each value of this type fits the other.
 pub fn Type.always_fits(self, other: Type) -> Bool {
-  if @domain is :integers(lowest, highest) {
-    Value.integer(lowest).fits(other) and Value.integer(highest).fits(other)
-  } else {
-    self == other
+  claim result == every value: Value {
+    if device_can_hold(self, value) { device_can_hold(other, value) }
+  }
+
+  match @domain {
+    :integers(lowest, highest) => {
+      prove device_can_hold(self, :integer(lowest)) and device_can_hold(self, :integer(highest))
+      Value.integer(lowest).fits(other) and Value.integer(highest).fits(other)
+    }
+    :booleans | :strings => @may_fit(other)
   }
 }
 
 // Whether any value of this type fits the other. Every integer type has 0.
 pub fn Type.may_fit(self, other: Type) -> Bool {
-  self == other or (@domain is :integers(_, _) and other.domain is :integers(_, _))
+  claim result == any value: Value {
+    device_can_hold(self, value) and device_can_hold(other, value)
+  }
+
+  sample: Value = match @domain {
+    :integers(_, _) => :integer(0)
+    :booleans => :boolean(true)
+    :strings => :string("")
+  }
+
+  prove device_can_hold(self, sample)
+  sample.fits(other)
 }
 
 // The rule for the claims. It goes by the machine's own types, and not by the table above, so that
