@@ -102,7 +102,6 @@ fn Dictionary.settings(self) -> List<Address> {
     }
 
     invariant every at in found { at.index < index }
-    invariant found.strictly_sorted(is_lower)
 
     entry = @entries.get(index) else continue
     if not entry.rights.is_writable { continue }

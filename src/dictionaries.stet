@@ -241,8 +241,8 @@ pub type Change =
   | restore(Baseline)
   | copy_from(Dictionary)
 
-// Only a copy has a report.
 pub fn Dictionary.apply(edit self, change: Change) -> CopyReport? {
+  claim if succeeds { (result is not none) == (change is :copy_from(_)) }
   claim if succeeds and (old self).is_valid() { @is_valid() }
 
   match change {

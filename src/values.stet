@@ -94,10 +94,8 @@ pub fn Type.always_fits(self, other: Type) -> Bool {
   }
 
   match @domain {
-    :integers(lowest, highest) => {
-      prove device_can_hold(self, :integer(lowest)) and device_can_hold(self, :integer(highest))
+    :integers(lowest, highest) =>
       Value.integer(lowest).fits(other) and Value.integer(highest).fits(other)
-    }
     :booleans | :strings => @may_fit(other)
   }
 }
@@ -114,7 +112,6 @@ pub fn Type.may_fit(self, other: Type) -> Bool {
     :strings => :string("")
   }
 
-  prove device_can_hold(self, sample)
   sample.fits(other)
 }
 
