@@ -1217,6 +1217,24 @@ test "a write-only setting reaches the spare's write-only entry, and nowhere tha
   })
 }
 
+test "a misfit that another program stored isn't copied, and a copy onto it repairs it" {
+  with_server(() => {
+    (old_drive, spare) = old_drive_and_spare()
+    with db.Pool = db.new_pool(), db.Db = test_db.of_scene() {
+      db.transaction(tx => tx.execute("""
+        update entry set sub_entries = replace(sub_entries::text, '1500', '70000')::jsonb
+        where device_id = 2 and index = 8192
+        """))
+    }
+
+    before = stored_entries()
+    expect copy_settings(engineer(), spare, old_drive).status() == 500
+    expect stored_entries() == before
+    expect copy_settings(engineer(), old_drive, spare).status() == 200
+    expect value_at(spare, "8192/1") == "900"
+  })
+}
+
 // It has one number at 1/1 and 2/1. Returns its path.
 fn import_pair(name: Str, n: Int) -> Text {
   row = "1 Step uint8 {n}"
