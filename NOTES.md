@@ -2,6 +2,7 @@
 
 ## Open questions
 - Should a write-only setting be copied to a narrower write-only type when its value happens to fit? The ticket copies any value that fits, but the reply would then tell something of a secret, such as that a PIN is under 256. For now rule 5 wins, and it's skipped.
+- Does rule 5 cover what an engineer could learn by timing? Writing the value that's already there is quicker (1.4 ms against 1.7 ms). A wrong guess used to destroy the secret, but now it can be copied to a spare again for each guess, so a short PIN could be found. For now write-only settings are copied, as the ticket asks. The choices are to skip them all, or to rewrite a write-only entry's row on every write.
 
 ## Rules that must always hold
 1. Sub-entry zero always tells me how many other sub-entries its entry has.

@@ -1,6 +1,6 @@
 # Device Parameter Dictionary
 
-An HTTP service that keeps field devices' parameter dictionaries in Postgres. A device has entries at 16-bit indexes. Each entry has rights and typed sub-entries, and its sub-entry zero counts the others. Engineers import, edit and review a dictionary, and commissioning tools read it. Engineers can also save a named baseline of its read-write entries, see what differs from that, and restore it.
+An HTTP service that keeps field devices' parameter dictionaries in Postgres. A device has entries at 16-bit indexes. Each entry has rights and typed sub-entries, and its sub-entry zero counts the others. Engineers import, edit and review a dictionary, and commissioning tools read it. Engineers can also save a named baseline of its read-write entries, see what differs from that, and restore it, and can copy a device's settings to the spare that replaces it.
 
 ## Running it
 `stet release` builds it as out/main. It needs Postgres 14 or later, and creates its own tables.
@@ -44,11 +44,12 @@ An HTTP service that keeps field devices' parameter dictionaries in Postgres. A 
 | `GET /devices/:id/baselines/:baseline/differences` | Engineers | Compares the device with a baseline |
 | `GET /devices/:id/baselines/:baseline/differences.csv` | Engineers | Downloads the same as a sheet |
 | `POST /devices/:id/baselines/:baseline/restore` | Engineers | Makes each read-write entry as it is in the baseline |
+| `POST /devices/:id/copy` | Engineers | Copies another device's settings to this one, sent as `{"from": 7}` |
 
 - Rights are `constant`, `read_only`, `read_write` or `write_only`.
 - Types are `int8`, `int16`, `int32`, `int64`, `uint8`, `uint16`, `uint32`, `uint64`, `boolean` or `string`.
 - An index in a path may be decimal, or hex after `0x`. In JSON it's a number.
-- A change that works gets 204, or 201 for an import or a new baseline. To retry one safely, send the same `Idempotency-Key` header each time. Make each key long and random, as `openssl rand -hex 16` does, since a key that can be guessed can give away a write-only value that was sent under it.
+- A change that works gets 204, or 201 for an import or a new baseline, or 200 for a copy. To retry one safely, send the same `Idempotency-Key` header each time. Make each key long and random, as `openssl rand -hex 16` does, since a key that can be guessed can give away a write-only value that was sent under it.
 
 A comparison has an item for each sub-entry that's `added` (with no `before`), `removed` (with no `now`) or `changed`. A baseline holds nothing of write-only entries, so `not_compared` lists their indexes. They may have changed, and a restore leaves them as they are.
 
@@ -58,13 +59,21 @@ A comparison has an item for each sub-entry that's `added` (with no `before`), `
        "now": {"name": "Speed", "type": "uint16", "value": 900}}],
      "not_compared": [8448]}
 
+A device's settings are the values of its read-write and write-only entries. A copy writes each to the same index and sub-index of the spare, and lists those that it couldn't, with the code that a single write would get.
+
+    {"copied": 41, "skipped": [
+      {"index": 8192, "sub_index": 2, "code": "does_not_fit"},
+      {"index": 8448, "sub_index": 1, "code": "write_only"}]}
+
+`write_only` means that copying a write-only value could give it away, so it has to be entered by hand. Either the spare's entry can be read, or its type holds only some values of the source's type, and the reply would tell whether this is one. A copy saves no baseline, so save one first if you may want the spare's read-write values back.
+
 A refusal looks like `{"error": "index 8192, sub-index 1: the value doesn't fit the declared type", "code": "does_not_fit"}`. A malformed body gets 400.
 
 | Status | Codes |
 |-|-|
 | 404 | `no_such_device`, `no_such_entry`, `no_such_sub_entry`, `no_such_baseline` |
 | 409 | `not_writable`, `write_only`, `name_taken`, `index_taken`, `sub_index_taken`, `dictionary_full` |
-| 422 | `does_not_fit`, `sub_index_zero` |
+| 422 | `does_not_fit`, `sub_index_zero`, `same_device` |
 
 ## What's proved, and what isn't
 ### Proved
@@ -78,26 +87,27 @@ These hold for every call that returns, of the code that builds, changes, compar
 - **Baselines.** A new baseline has the sub-entries of each read-write entry, and nothing of any other entry.
 - **Comparing.** The differences are exactly the sub-entries whose name, type, value or presence differs between the baseline and the read-write entries, including each sub-entry zero. Each is listed once and in order, with both sides as they are and the right one of `added`, `removed` and `changed`. `not_compared` is exactly the write-only entries, in order.
 - **Restoring.** A restore is accepted exactly when it would leave at most 20,000 sub-entries. Each read-write entry is then as it is in the baseline, nothing else has changed, and a comparison with that baseline finds no differences. A refused restore changes nothing.
-- **Write-only values.** If two dictionaries differ only in those, each entry and sub-entry reads the same in both, and they give the same baseline and the same comparisons. A batch, an addition, a removal or a restore gets the same answer from both, and they still differ only in those values afterward.
+- **Copying.** Each of the source's settings is either copied exactly or listed as skipped, once and in order, and `copied` counts the rest. A read-write setting is skipped exactly when the spare has no writable sub-entry there that it fits, and the code says why. A write-only one is copied exactly when the spare has a write-only sub-entry there whose type holds every value of its own. Nothing changes but the values that are copied.
+- **Write-only values.** If two dictionaries differ only in those, each entry and sub-entry reads the same in both, and they give the same baseline and the same comparisons. A batch, an addition, a removal, a restore or a copy gets the same answer from both, and they still differ only in those values afterward. That holds for copies from two sources that differ only in those values, too.
 - **Roles.** Every route asks its caller to sign in, and every route that writes or is under `/baselines` asks for an engineer.
 
 ### Where the proofs stop
-- The first and third points cover any route that's added, since the compiler checks that the database is only written through the function that has those claims, and by one other, whose only statement adds a baseline. The points on imports, batches, adding, removing, reading, baselines, comparing and restoring are about one function each. That the routes and storage call them rightly, and save or send just what they give, is only tested.
+- The first and third points cover any route that's added, since the compiler checks that the database is only written through the function that has those claims, and by one other, whose only statement adds a baseline. The points on imports, batches, adding, removing, reading, baselines, comparing, restoring and copying are about one function each. That the routes and storage call them rightly, and save or send just what they give, is only tested.
 - The compiler also checks that only src/storage.stet reads the database. It gives a handler only what may be shown, and makes a change only through `Dictionary.apply`, so the point on write-only values covers any kind of change that's added there. That storage itself lets nothing else out is only tested.
-- Nothing is proved or tested of what a reply's timing gives away. Writing the value that's already there is a little quicker, though a wrong guess overwrites it. Write-only values are stored unencrypted, so whoever can read the database can read them.
+- Nothing is proved or tested of what a reply's timing gives away. Writing the value that's already there is a little quicker. A wrong guess overwrites it, but an engineer can copy it to a spare again for each guess, and so find a short PIN by timing. Write-only values are stored unencrypted, so whoever can read the database can read them.
 - For a day, a retry under an `Idempotency-Key` is compared with that engineer's first request. So with their token and that key, one can test any number of guesses at what they sent, and find a PIN in minutes. Other callers can't. That's why keys have to be long and random.
 
 ### Checked at run time
-The service checks a dictionary's counts and types again each time that it saves one. Before a restore, it checks that the baseline has just the device's read-write entries, and that its values fit. It's proved that a baseline of a valid dictionary passes, as long as the entries keep their rights.
+The service checks a dictionary's counts and types again each time that it saves one. Before a restore, it checks that the baseline has just the device's read-write entries, and that its values fit. It's proved that a baseline of a valid dictionary passes, as long as the entries keep their rights. Before a copy, it checks the source's counts and types.
 
 Postgres checks three things on each write, from any program that leaves its constraints and triggers on. An entry's stored sub-indexes are all different and from 1 to 255, and its sub-entry zero is their count. A constant or read-only entry is never updated or deleted. Nor is a baseline. It doesn't check that a value fits, or stop another program from adding an entry or truncating a table.
 
 ### Only tested
-- Reading a request, saving and loading, and writing the JSON and the sheets. A plain model is compared with the server after generated imports, changes, saves and restores.
+- Reading a request, saving and loading, and writing the JSON and the sheets. A plain model is compared with the server after generated imports, changes, saves, restores and copies.
 - That no reply's bytes depend on a write-only value. Every route is called on two servers whose secrets differ. Another test looks for a secret in the log.
-- A crash during a batch, an import or a restore, and retries. That an import and its baseline are saved together.
+- A crash during a batch, an import, a restore or a copy, and retries. That an import and its baseline are saved together.
 - That a baseline is only found under its own device, its name is unique there, and the list's order, authors and times.
-- That changes, saves and restores at the same time are answered and saved as if they had taken turns, and that a comparison shows one moment.
+- That changes, saves, restores and copies at the same time are answered and saved as if they had taken turns, and that a comparison or a copy has one moment's values.
 - Sign-in, which tokens are engineers', and that only engineers get the review sheet.
 - That no two devices have the same name, that the largest dictionaries work, and that a large malformed body gets 400.
 
