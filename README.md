@@ -94,7 +94,7 @@ These hold for every call that returns, of the code that builds, changes, compar
 ### Where the proofs stop
 - The first and third points cover any route that's added, since the compiler checks that the database is only written through the function that has those claims, and by one other, whose only statement adds a baseline. The points on imports, batches, adding, removing, reading, baselines, comparing, restoring and copying are about one function each. That the routes and storage call them rightly, and save or send just what they give, is only tested.
 - The compiler also checks that only src/storage.stet reads the database. It gives a handler only what may be shown, and makes a change only through `Dictionary.apply`, so the point on write-only values covers any kind of change that's added there. That storage itself lets nothing else out is only tested.
-- Nothing is proved or tested of what a reply's timing gives away. Writing the value that's already there is a little quicker. A wrong guess overwrites it, but an engineer can copy it to a spare again for each guess, and so find a short PIN by timing. Write-only values are stored unencrypted, so whoever can read the database can read them.
+- Nothing is proved or tested of what a reply's timing gives away. Writing the value that's already there is a little quicker. A wrong guess overwrites it, but an engineer could copy it to a spare again for each guess, and so find a short PIN by timing. Write-only values are stored unencrypted, so whoever can read the database can read them.
 - For a day, a retry under an `Idempotency-Key` is compared with that engineer's first request. So with their token and that key, one can test any number of guesses at what they sent, and find a PIN in minutes. Other callers can't. That's why keys have to be long and random.
 
 ### Checked at run time
