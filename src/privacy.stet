@@ -169,7 +169,20 @@ fn additions_agree(edit a: Dictionary, edit b: Dictionary, index: u16, new: NewS
     == b.entries.values().map(entry => entry.sub_zero)
   prove a.size() == b.size()
 
-  answers_agree(edit a, edit b, :add(index, new), :add(index, new))
+  // The entry that's named has the same rights and sub-indexes in both.
+  prove a.entries.get(index)?.rights == b.entries.get(index)?.rights
+  prove (sub_entry_at(a, index, new.sub_index) is none)
+    == (sub_entry_at(b, index, new.sub_index) is none)
+
+  is_same = answers_agree(edit a, edit b, :add(index, new), :add(index, new))
+
+  // Only that entry can have changed.
+  prove a.entries.keys() == b.entries.keys()
+  prove if a.entries.get(index) is some(entry) {
+    b.entries.get(index) is some(other) and entries_are_alike(entry, other)
+  }
+
+  is_same
 }
 
 fn removals_agree(edit a: Dictionary, edit b: Dictionary, index: u16, sub_index: u8) -> Bool
