@@ -77,7 +77,7 @@ A refusal looks like `{"error": "index 8192, sub-index 1: the value doesn't fit 
 
 ## What's proved, and what isn't
 ### Proved
-These hold for every call that returns, of the code that builds, changes, compares and reads a dictionary in memory. A call that panics gets 500 and saves nothing.
+All but the last of these are about the code that builds, changes, compares and reads a dictionary in memory. They hold for every call that returns. A call that panics gets 500 and saves nothing. A dictionary's limit of 20,000 sub-entries counts each sub-entry zero.
 - **Counts and types.** After an import, each sub-entry zero is the count of its entry's other sub-entries, and each value fits its type. Every change keeps that so.
 - **Imports.** The dictionary has every name, right, type and value that was sent, and nothing else. Its entries are accepted exactly when no address is repeated, no sub-index is zero, each value fits, and there are at most 20,000 sub-entries.
 - **After the import,** no change alters a constant or read-only entry, adds or removes an entry, gives one other rights, or renames an entry or the device.
@@ -87,15 +87,16 @@ These hold for every call that returns, of the code that builds, changes, compar
 - **Baselines.** A new baseline has the sub-entries of each read-write entry, and nothing of any other entry.
 - **Comparing.** The differences are exactly the sub-entries whose name, type, value or presence differs between the baseline and the read-write entries, including each sub-entry zero. Each is listed once and in order, with both sides as they are and the right one of `added`, `removed` and `changed`. `not_compared` is exactly the write-only entries, in order.
 - **Restoring.** A restore is accepted exactly when it would leave at most 20,000 sub-entries. Each read-write entry is then as it is in the baseline, nothing else has changed, and a comparison with that baseline finds no differences. A refused restore changes nothing.
-- **Copying.** Each of the source's settings is either copied exactly or listed as skipped, once and in order, and `copied` counts the rest. A read-write setting is skipped exactly when the spare has no writable sub-entry there that it fits, and the code says why. A write-only one is copied exactly when the spare has a write-only sub-entry there whose type holds every value of its own. Nothing changes but the values that are copied.
-- **Write-only values.** If two dictionaries differ only in those, each entry and sub-entry reads the same in both, and they give the same baseline and the same comparisons. A batch, an addition, a removal, a restore or a copy gets the same answer from both, and they still differ only in those values afterward. That holds for copies from two sources that differ only in those values, too.
-- **Roles.** Every route asks its caller to sign in, and every route that writes or is under `/baselines` asks for an engineer.
+- **Copying.** Each of the source's settings is either copied unaltered or listed as skipped, with the right code. The list is in order and has no repeats, and `copied` counts the rest. A read-write setting is copied if, and only if, it fits a writable sub-entry at the same address in the spare. For a write-only setting, that sub-entry has to be write-only too, and its type has to hold every value of the source's type. Nothing changes but the values that are copied.
+- **Write-only values.** What an answer says never depends on a stored write-only value. That covers reads, baselines, comparisons, batches, additions, removals, restores and copies, and no change moves such a value to where it can be read. An engineer can still find one by how long an answer takes, as described below.
+- **Roles.** Every route asks its caller to sign in, and every route that writes or is under `/baselines` asks for the staff role. That engineers have that role, and tools don't, is only tested.
 
 ### Where the proofs stop
-- The first and third points cover any route that's added, since the compiler checks that the database is only written through the function that has those claims, and by one other, whose only statement adds a baseline. The points on imports, batches, adding, removing, reading, baselines, comparing, restoring and copying are about one function each. That the routes and storage call them rightly, and save or send just what they give, is only tested.
-- The compiler also checks that only src/storage.stet reads the database. It gives a handler only what may be shown, and makes a change only through `Dictionary.apply`, so the point on write-only values covers any kind of change that's added there. That storage itself lets nothing else out is only tested.
-- Nothing is proved or tested of what a reply's timing gives away. Writing the value that's already there is a little quicker. A wrong guess overwrites it, but an engineer could copy it to a spare again for each guess, and so find a short PIN by timing. Write-only values are stored unencrypted, so whoever can read the database can read them.
-- For a day, a retry under an `Idempotency-Key` is compared with that engineer's first request. So with their token and that key, one can test any number of guesses at what they sent, and find a PIN in minutes. Other callers can't. That's why keys have to be long and random.
+- The rules under "Counts and types" and "After the import" cover any route that's added, since the compiler checks that every write to the database either goes through the function that has those claims, or is the one that adds a baseline. The other rules about dictionaries are proved of single functions. That the routes and storage call those rightly, and save or send just what they give, is only tested.
+- The compiler checks that only src/storage.stet reads the database. That this file lets no write-only value out is only tested. A new kind of change in `Dictionary.apply` has to be proved to keep the changed device's write-only values secret. Nothing forces such a proof for values that it brings from another device, though copying has one.
+- **Any engineer can find a short write-only value by timing.** Writing the value that's already there is quicker than writing another, and they can copy the secret to a spare again for each guess. A review found a four-digit PIN that way in about two minutes (REVIEWS.md).
+- Write-only values are stored unencrypted, so whoever can read the database can read them.
+- For a day, a retry under an `Idempotency-Key` is compared with that engineer's first request. So with their token and that key, one can test any number of guesses at what they sent, and find a four-digit PIN in seconds. Other callers can't. That's why keys have to be long and random.
 
 ### Checked at run time
 The service checks a dictionary's counts and types again each time that it saves one. Before a restore, it checks that the baseline has just the device's read-write entries, and that its values fit. It's proved that a baseline of a valid dictionary passes, as long as the entries keep their rights. Before a copy, it checks the source's counts and types.
@@ -108,7 +109,7 @@ Postgres checks three things on each write, from any program that leaves its con
 - A crash during a batch, an import, a restore or a copy, and retries. That an import and its baseline are saved together.
 - That a baseline is only found under its own device, its name is unique there, and the list's order, authors and times.
 - That changes, saves, restores and copies at the same time are answered and saved as if they had taken turns, and that a comparison or a copy has one moment's values.
-- Sign-in, which tokens are engineers', and that only engineers get the review sheet.
+- Sign-in, and that only engineers get the review sheet.
 - That no two devices have the same name, that the largest dictionaries work, and that a large malformed body gets 400.
 
 That reads and writes get no slower as baselines pile up was only measured by hand, with 20,000 on one device.
