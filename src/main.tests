@@ -933,6 +933,34 @@ test "an entry that another program added is a difference, and stops a restore t
   })
 }
 
+// It has a speed of 7 at 1/1 and 2/1. Returns its path.
+fn import_mixer() -> Text {
+  speed: List<Str> = ["1 Speed uint8 7"]
+  import_entries("Mixer", [(1, "read_write", speed), (2, "read_write", speed)])
+}
+
+test "an entry that another program deleted is on the sheet of differences, and stops a restore" {
+  sim.allow_panics(1)  // The restore breaks what it requires.
+  with_server(() => {
+    baseline = as_imported(import_mixer())
+    with db.Pool = db.new_pool(), db.Db = test_db.of_scene() {
+      db.transaction(tx => tx.execute("delete from entry where index = 2"))
+    }
+
+    expect differences(baseline) == ["2/0 removed", "2/1 removed"]
+    sheet = engineer().get("{baseline}/differences.csv")
+    expect sheet.status() == 200
+    expect sheet.body.lines()[1..] == [
+      "0x0002,,0,removed,Number of sub-entries,uint8,1,,,",
+      "0x0002,,1,removed,Speed,uint8,7,,,",
+    ]
+
+    expect push(engineer(), "/devices/1", [(1, 1, "5")]).status() == 204
+    before = stored_entries()
+    expect restore(engineer(), baseline).status() == 500 and stored_entries() == before
+  })
+}
+
 test "a misfit that another program stored can't get into a baseline, and a restore repairs it" {
   with_server(() => {
     device = import_line_drive()
