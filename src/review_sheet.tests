@@ -1,5 +1,5 @@
 import ./dictionaries { Dictionary }
-import ./entries { Entry, SubEntry }
+import ./entries { Entry, Rights, SubEntry }
 import ./values { Type }
 
 // Returns the row of a sub-entry that has this name and value.
@@ -53,4 +53,39 @@ test "both sides of a difference are written and marked as on the review sheet" 
   place = reviewed[..2] + ["1", "changed"]
   expect csv.rows(from.take_text(), ',')[1] == place + reviewed[4..] + ["Gain", "uint8", "0"]
   expect csv.rows(to.take_text(), ',')[1] == place + ["Gain", "uint8", "0"] + reviewed[4..]
+}
+
+// There are few addresses, so that two dictionaries share some.
+type Place = Int where 0 <= it <= 3
+data DrawnEntry { index: Place, rights: Rights, bytes: List<(Place, u8)> }
+
+fn dictionary_of(drawn: [DrawnEntry]) -> Dictionary {
+  var dictionary = Dictionary {}
+  for DrawnEntry { index, rights, bytes } in drawn {
+    var entry = Entry { name: "Entry {index}", rights }
+    for place, n in Map.of_pairs(bytes) {
+      entry.insert(u8(1 + place), SubEntry { name: "Gain", declared: :uint8, value: :integer(n) })
+    }
+
+    dictionary.entries[index] = entry
+  }
+
+  dictionary
+}
+
+// Another program may have done anything to the device since its baseline was saved.
+test "the sheet has a row for each item of any comparison" (
+  saved: List<DrawnEntry>,
+  present: List<DrawnEntry>,
+) {
+  comparison = dictionary_of(present).compare(dictionary_of(saved).baseline())
+  items = comparison.differences.map(item => (item.index, "{item.sub_index}|{item.change}"))
+    + comparison.not_compared.map(index => (index, "|not_compared"))
+  expected = items.map(((index, rest)) => {
+    name = if present.any(entry => entry.index == index) { "Entry {index}" } else { "" }
+    "0x000{index}|{name}|{rest}"
+  })
+
+  var sheet = of_differences(comparison)
+  expect csv.rows(sheet.take_text(), ',')[1..].map(cells => cells[..4].join("|")) == expected
 }
