@@ -41,7 +41,7 @@
 - Only engineers save, list, compare or restore baselines. They can't be edited or deleted, and a device may have any number.
 - A baseline holds the device's read-write entries at one moment, and nothing of the others. Its name follows the rules for other names, and no two of a device's baselines have exactly the same one.
 - An import saves a baseline named "As imported", or else neither is saved. A device that was imported before there were baselines starts with none.
-- A comparison shows one moment, and lists each sub-entry whose name, type or value differs, including sub-entry zero. It names every write-only entry as not compared. Its sheet is marked as the review sheet is.
+- A comparison shows one moment, and lists each sub-entry whose name, type or value differs, including sub-entry zero. It names every write-only entry as not compared. Its sheet has a row for each item, and is marked as the review sheet is. The Entry cell is blank if another program has deleted the entry.
 - A restore makes each read-write entry just as it is in the baseline, and changes nothing else. It doesn't save a baseline of what it replaces. It's refused if the restored dictionary would have more than 20,000 sub-entries, and baselines don't count toward that.
 - Saves and restores take turns with a device's other changes, and can be retried under a key. Reads and writes get no slower as baselines pile up.
 - An unknown device gets `no_such_device`. Otherwise an unknown baseline, or another device's, gets `no_such_baseline`. As on the other routes, a malformed body gets 400 first, and an id that isn't a number gets a 404 with neither code.

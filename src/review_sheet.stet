@@ -55,10 +55,11 @@ pub fn of_differences(comparison: Comparison) -> csv.Writer {
   sheet
 }
 
+// An entry that another program has deleted has no name, since a baseline doesn't keep those.
 fn place_cells(comparison: Comparison, index: u16, sub_index: Str, change: Str) -> List<Cell> {
   [
     (index_cell(index), :general),
-    (comparison.entry_names[index], :words),
+    (comparison.entry_names.get(index) else "", :words),
     (sub_index, :general),
     (change, :general),
   ]
