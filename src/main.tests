@@ -9,7 +9,7 @@ import server/access_test { Customer }
 import server/db { Schema }
 import server/scenarios {
   Reply, TestClient, anonymous, as_user, becomes_true, checkpoint, kill, move_clock, start,
-  start_command,
+  start_command, wait,
 }
 import server/test_db
 import server/two_worlds
@@ -1320,6 +1320,63 @@ test "copies in opposite directions take turns, and don't swap the values" {
     })
 
     expect statuses == [200, 200] and pair_of(devices[0]) == pair_of(devices[1])
+  })
+}
+
+// ## Waiting for a busy device
+
+// A statement takes no time in a scene, so this stands in for a change to a large dictionary. It
+// holds device 1's lock for this long, and runs `meanwhile` once it has it.
+fn while_first_device_is_busy<T: Owned>(time: Duration, meanwhile: concurrent fn() -> T) -> T {
+  with db.Pool = db.new_pool(), db.Db = test_db.of_scene() {
+    hold = tasks.all(
+      () => db.transaction_no_retry(tx => {
+        tx.execute("set local idle_in_transaction_session_timeout = 0")
+        storage.change_device(edit tx, 1, :writes([]))
+        wait(time)
+      }),
+      () => {
+        wait(100ms)
+        meanwhile()
+      },
+    )
+    hold.1
+  }
+}
+
+// Half a second from now, it expects a write to the device and its sheet within a second each.
+fn expect_quick_answers(device: Str) {
+  wait(500ms)
+  ann = engineer().with_timeout(1s)
+  expect ann.put("{device}/entries/1/1", `{"value": 7}`).end is :status(204)
+  expect ann.get("{device}/sheet.csv").end is :status(200)
+}
+
+// It has a uint16 of 0 in each entry from 1 to `size`. Returns its path.
+fn import_counters(size: Int) -> Text {
+  zero: List<Str> = ["1 Count uint16 0"]
+  import_entries("Counters", List.filled_by(size, at => (1 + at, "read_write", zero)))
+}
+
+// Writes 1 to each entry from 1 to `count`, all at once.
+fn write_at_once(device: Str, count: Int) -> List<Reply> {
+  ann = engineer().with_timeout(2m)
+  tasks.map_index(count, at => ann.put("{device}/entries/{1 + at}/1", `{"value": 1}`))
+}
+
+fn count_ones() -> List<List<Text?>> {
+  test_db.rows("select count(*) from entry where sub_entries -> 0 -> 1 ->> 'value' = '1'")
+}
+
+test "writes that wait for one device don't hold up another, and are all saved" {
+  set_time_limit(2m)
+  with_server(() => {
+    (busy, mixer) = (import_counters(100), import_mixer())
+    (replies, _) = while_first_device_is_busy(5s, () => {
+      tasks.all(() => write_at_once(busy, 100), () => expect_quick_answers(mixer))
+    })
+
+    expect replies.all(reply => reply.status() == 204) and count_ones() == [["100"]]
   })
 }
 
