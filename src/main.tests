@@ -8,8 +8,8 @@ import tasks
 import server/access_test { Customer }
 import server/db { Schema }
 import server/scenarios {
-  Reply, TestClient, anonymous, as_user, becomes_true, checkpoint, kill, move_clock, start,
-  start_command, wait,
+  Reply, TestClient, anonymous, as_user, becomes_true, checkpoint, fill_in_path, kill, move_clock,
+  served_routes, start, start_command, wait,
 }
 import server/test_db
 import server/two_worlds
@@ -1323,6 +1323,33 @@ test "copies in opposite directions take turns, and don't swap the values" {
   })
 }
 
+// ## Every change
+
+// A request that works after `import_mixer` and one more import. Each number in its path is 1.
+data GoodChange { method: Text, path: Text, body: Text }
+
+// There's one for each route that isn't a read, so the tests that use this cover any that's added.
+fn good_changes() -> List<GoodChange> {
+  served_routes().filter(((method, _)) => method != "GET").map(((method, pattern)) => {
+    body: Str = match "{method} {pattern}" {
+      "POST /devices" => `{"name": "Pump", "entries": []}`
+      "PUT /devices/:id/entries/:index/:sub_index" => `{"value": 9}`
+      "POST /devices/:id/writes" => `{"writes": [{"index": 1, "sub_index": 1, "value": 9}]}`
+      "POST /devices/:id/entries/:index" =>
+        `{"sub_index": 2, "name": "Step", "type": "uint8", "value": 9}`
+      "DELETE /devices/:id/entries/:index/:sub_index" => "\{}"
+      "POST /devices/:id/baselines" => `{"name": "Week 2"}`
+      "POST /devices/:id/baselines/:baseline/restore" => "\{}"
+      "POST /devices/:id/copy" => `{"from": 2}`
+      else => panic("add a body for {method} {pattern}")
+    }
+
+    GoodChange { method, path: fill_in_path(pattern, ["1"])[0], body }
+  })
+}
+
+fn GoodChange.send(self, by: TestClient) -> Reply { by.call(@method, @path, @body) }
+
 // ## Waiting for a busy device
 
 // A statement takes no time in a scene, so this stands in for a change to a large dictionary. It
@@ -1377,6 +1404,88 @@ test "writes that wait for one device don't hold up another, and are all saved" 
     })
 
     expect replies.all(reply => reply.status() == 204) and count_ones() == [["100"]]
+  })
+}
+
+// It's more than the server has database connections.
+const crowd = 20
+
+test "no kind of change holds up another device while it waits, however the id is written" {
+  set_time_limit(2m)
+  with_server(() => {
+    (_, _, other) = (import_mixer(), import_pair("Source", 1), import_pair("Other", 1))
+    for change in good_changes().filter(it => it.path.starts_with("/devices/1/")) {
+      (replies, _) = while_first_device_is_busy(
+        3s,
+        () => tasks.all(
+          () => tasks.map_index(crowd, zeros => {
+            path = change.path.replace("/devices/", "/devices/{"0".repeat(zeros)}")
+            GoodChange { ..change, path }.send(engineer())
+          }),
+          () => expect_quick_answers(other),
+        ),
+      )
+
+      // A repeat of an addition, a removal or a save is refused.
+      expect replies.any(reply => reply.status() < 300)
+      expect replies.all(reply => reply.status() is 200 | 201 | 204 | 404 | 409)
+      expect restore(engineer(), "/devices/1/baselines/1").status() == 204
+    }
+  })
+}
+
+test "copies that wait for one device hold up neither their spares nor other devices" {
+  set_time_limit(2m)
+  is_busy_the_source = each(true, false)
+  with_server(() => {
+    (busy, other) = (import_mixer(), import_pair("Other", 1))
+    partners = List.filled_by(crowd, at => import_pair("Partner {at}", 1))
+    (replies, _) = while_first_device_is_busy(
+      5s,
+      () => tasks.all(
+        () => tasks.map(partners, partner => {
+          (source, spare) = if is_busy_the_source { (busy, partner) } else { (partner, busy) }
+          copy_settings(engineer(), source, spare)
+        }),
+        () => {
+          expect_quick_answers(other)
+          if is_busy_the_source {
+            _ = tasks.map(partners, spare => expect_quick_answers(spare))
+          }
+        },
+      ),
+    )
+
+    expect replies.all(reply => reply.status() == 200)
+  })
+}
+
+// It's more than the 512 requests that the library runs at once by default.
+test "a queue of any length holds up no other device, and a write that gets 503 isn't saved" {
+  set_time_limit(5m)
+  with_server(() => {
+    (busy, mixer) = (import_counters(700), import_mixer())
+    (replies, _) = while_first_device_is_busy(40s, () => {
+      tasks.all(() => write_at_once(busy, 700), () => expect_quick_answers(mixer))
+    })
+
+    // Only the first has begun by the time that the others give up.
+    refused = replies.filter(reply => reply.status() != 204)
+    expect refused.size == 699 and count_ones() == [["1"]]
+    expect refused.all(reply => reply.status() == 503 and reply.header("retry-after") != "")
+    expect engineer().put("{busy}/entries/1/1", `{"value": 2}`).status() == 204
+  })
+}
+
+test "a change whose body is still on its way doesn't hold up its own device" {
+  with_server(() => {
+    mixer = import_mixer()
+    long_batch = `{"writes": []}` + " ".repeat(2_100_000)  // So it's only read after sign-in.
+    (reply, _) = tasks.all(
+      () => engineer().with_slow_body(5s).post("{mixer}/writes", long_batch),
+      () => expect_quick_answers(mixer),
+    )
+    expect reply.status() == 204
   })
 }
 
