@@ -16,6 +16,7 @@
 9. My restore is saved whole or not at all, and right after it there are no differences from that baseline.
 10. When I copy a device's settings, each one is either copied exactly or listed as skipped.
 11. My copy is saved whole or not at all, and changes nothing but the values that it copies.
+12. Changes to one device take turns, and each is saved whole or not at all.
 
 ## Other rules
 - Rights belong to a whole entry. Sub-entries can be added to and removed from a read-write or write-only entry only. Entries themselves come from the import alone.
@@ -32,6 +33,7 @@
 - A dictionary has at most 20,000 sub-entries, counting each sub-entry zero. The body of an import or a batch may be 50 MB.
 - Reading an entry of a device that doesn't exist gets `no_such_entry`.
 - The review sheet is in order of index and sub-index, and shows one moment. It leaves write-only values blank. It puts a `'` before a cell that a spreadsheet could run as a formula or alter as a number, and before a value that it could alter in another way, such as a string with a digit or a number of more than 11 characters. A `'` also goes inside a cell, where a comma, a semicolon, a tab or a line break is followed by the start of a formula. A name isn't marked just for having a digit, so a spreadsheet may show DEC1 as a date.
+- Changes that wait for one device don't hold up requests for others. One that hasn't begun after 30 s gets 503 with `Retry-After`, and saves nothing. A retry of one that's already saved waits in the same queue.
 - Every engineer may change every device, and commissioning tools only read. A token that's listed for both an engineer and a tool counts as a tool's.
 - For a day, a request under a used `Idempotency-Key` is compared with the first, with no limit on tries. So keys have to be long and random, or someone with an engineer's token could guess a write-only value that was sent under one.
 - Only this service reads or writes the database, and write-only values are stored unencrypted. If another program stores a value that doesn't fit, it's shown as it is, and other changes to that device, and copies from it, get 500 until it's overwritten. If it adds or deletes a read-write entry, restoring an earlier baseline gets 500 and changes nothing.
@@ -51,4 +53,5 @@
 - Each setting's value goes to the same index and sub-index of the spare, whatever its name and type are there. One that a single write would refuse is skipped with that write's code, and doesn't stop the others. `copied` includes those that the spare already had.
 - A write-only setting is only copied to a write-only entry, and to a type that holds every value of its own type. Otherwise it's skipped with `write_only`, whatever its value is, unless a single write of any value of its type would be refused, when it gets that write's code.
 - A copy takes turns with the changes to both devices, so the source's values are from one moment. It can be retried under a key, however long its reply is. It saves no baseline.
+- A copy waits behind earlier copies to its spare or from its source, but not behind a queue of other changes. Once it has begun, a change to its source may wait for the one change that the spare is busy with.
 - An unknown device on either side gets `no_such_device`. Otherwise, copying a device to itself gets `same_device`.

@@ -49,6 +49,7 @@ An HTTP service that keeps field devices' parameter dictionaries in Postgres. A 
 - Rights are `constant`, `read_only`, `read_write` or `write_only`.
 - Types are `int8`, `int16`, `int32`, `int64`, `uint8`, `uint16`, `uint32`, `uint64`, `boolean` or `string`.
 - An index in a path may be decimal, or hex after `0x`. In JSON it's a number.
+- **To make many writes to one device, send them as one batch.** A device's changes take turns, and each loads its whole dictionary, which takes about 0.1 s for 10,000 entries. One that hasn't begun after 30 s gets 503, and saves nothing. Other devices don't wait for them.
 - A change that works gets 204, or 201 for an import or a new baseline, or 200 for a copy. To retry one safely, send the same `Idempotency-Key` header each time. Make each key long and random, as `openssl rand -hex 16` does, since a key that can be guessed can give away a write-only value that was sent under it.
 
 A comparison has an item for each sub-entry that's `added` (with no `before`), `removed` (with no `now`) or `changed`. A baseline holds nothing of write-only entries, so `not_compared` lists their indexes. They may have changed, and a restore leaves them as they are.
@@ -109,7 +110,12 @@ Postgres checks three things on each write, from any program that leaves its con
 - A crash during a batch, an import, a restore or a copy, and retries. That an import and its baseline are saved together.
 - That a baseline is only found under its own device, its name is unique there, and the list's order, authors and times.
 - That changes, saves, restores and copies at the same time are answered and saved as if they had taken turns, and that a comparison or a copy has one moment's values.
+- That changes which wait for one device don't hold up another, and that one that has waited too long saves nothing.
 - Sign-in, and that only engineers get the review sheet.
 - That no two devices have the same name, that the largest dictionaries work, and that a large malformed body gets 400.
 
 That reads and writes get no slower as baselines pile up was only measured by hand, with 20,000 on one device.
+
+The scripts in slow/ measure real times, so the gate doesn't run them. After `stet build`, run one on a new database like this:
+
+    DATA=$(mktemp -d) PROGRAM=tmp/main PORT=8100 PYTHONPATH=test kit/bin/with-database slow/busy_device.py

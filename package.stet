@@ -5,6 +5,9 @@ limits src/main.stet
   may listen on ($HOST or 127.0.0.1):($PORT or 8080)
   may connect to $DATABASE_URL
 
+  // A change that was added in another way would skip `changes.add`.
+  nobody may use verbs.Verbs.change, verbs.Verbs.change_then, verbs.Verbs.change_after
+
   // A group's key can name any device's rows.
   only src/storage may use db.unchecked
   nobody may use other opt-outs

@@ -7,6 +7,7 @@ import system
 import server/config
 import server/db { Db }
 import server/http
+import server/slots
 import ./access { Role }
 import ./database
 import ./routes
@@ -55,16 +56,19 @@ fn main() {
   var opened = db.open_from_settings(db.all_read_committed())
   opened.migrate<database.Migrations>()
 
-  cores.each(config.core_count(port), _ => {
-    with Db = opened {
-      http.serve(
-        host,
-        port,
-        http_config,
-        request => tokens.sign_in(request),
-        http.json_errors,
-        routes.add_routes,
-      )
-    }
-  })
+  // The cores share each device's queue.
+  with slots.Slots = slots.SlotTable.new() {
+    cores.each(config.core_count(port), _ => {
+      with Db = opened {
+        http.serve(
+          host,
+          port,
+          http_config,
+          request => tokens.sign_in(request),
+          http.json_errors,
+          routes.add_routes,
+        )
+      }
+    })
+  }
 }

@@ -1216,7 +1216,8 @@ test "a copy that's retried under its key gets the first reply, and doesn't undo
     expect copy_settings(ann, old_drive, spare).status() == 200
     expect push(engineer(), spare, [(8192, 1, "5")]).status() == 204
     expect engineer().delete("{old_drive}/entries/8192/3").status() == 204
-    expect copy_settings(ann, old_drive, spare).body == `{"copied":3,"skipped":[]}`
+    again = copy_settings(ann, old_drive, spare)
+    expect again.body == `{"copied":3,"skipped":[]}` and again.header("x-already-done") == "1"
     expect value_at(spare, "8192/1") == "5"
 
     expect copy_settings(engineer().with_header("idempotency-key", "second"), old_drive, spare).body
@@ -1355,10 +1356,11 @@ fn GoodChange.send(self, by: TestClient) -> Reply { by.call(@method, @path, @bod
 // A statement takes no time in a scene, so this stands in for a change to a large dictionary. It
 // holds device 1's lock for this long, and runs `meanwhile` once it has it.
 fn while_first_device_is_busy<T: Owned>(time: Duration, meanwhile: concurrent fn() -> T) -> T {
-  with db.Pool = db.new_pool(), db.Db = test_db.of_scene() {
+  var patient = test_db.of_scene()
+  patient.idle_transaction_timeout = none
+  with db.Pool = db.new_pool(), db.Db = patient {
     hold = tasks.all(
       () => db.transaction_no_retry(tx => {
-        tx.execute("set local idle_in_transaction_session_timeout = 0")
         storage.change_device(edit tx, 1, :writes([]))
         wait(time)
       }),

@@ -1,12 +1,13 @@
 // The HTTP API.
 import error
 import json { Json }
-import server/db { NoNote, Page, Tx }
-import server/http { Created, Noted }
+import server/db { Page, Tx }
+import server/http { Created, Reply }
 import server/owned
 import server/sheets
 import server/verbs { Verbs }
 import ./access { Engineer, EngineerOrTool }
+import ./changes
 import ./dictionaries {
   Change, Comparison, CopyReport, NewDevice, NewSubEntry, Refusal, Skipped, Write,
 }
@@ -24,23 +25,23 @@ pub fn add_routes(edit router: http.Router<Text>) {
   // These load a whole dictionary, even to change one value, so their limits suit the largest.
   router.with(http.Options { cpu: 5s, memory: 1 << 30 }, whole => {
     whole.read("GET /devices/:id/sheet.csv", download_sheet)
-    whole.change("PUT /devices/:id/entries/:index/:sub_index", write_one)
-    whole.change("POST /devices/:id/entries/:index", add_sub_entry)
-    whole.change("DELETE /devices/:id/entries/:index/:sub_index", remove_sub_entry)
+    changes.add(edit whole, "PUT /devices/:id/entries/:index/:sub_index", write_one)
+    changes.add(edit whole, "POST /devices/:id/entries/:index", add_sub_entry)
+    changes.add(edit whole, "DELETE /devices/:id/entries/:index/:sub_index", remove_sub_entry)
 
     // Saying where a body of this size is malformed takes a few seconds.
     whole.with(http.Options { max_body: 50_000_000, cpu: 20s }, large => {
-      large.change("POST /devices", import_device)
-      large.change("POST /devices/:id/writes", write_batch)
+      changes.add(edit large, "POST /devices", import_device, needs: _ => :no_device)
+      changes.add(edit large, "POST /devices/:id/writes", write_batch)
     })
 
     // These handle a baseline or a second dictionary as well, which may be just as large.
     whole.with(http.Options { cpu: 20s }, both => {
-      both.change("POST /devices/:id/baselines", save_baseline)
+      changes.add(edit both, "POST /devices/:id/baselines", save_baseline)
       both.read("GET /devices/:id/baselines/:baseline/differences", read_differences)
       both.read("GET /devices/:id/baselines/:baseline/differences.csv", download_differences)
-      both.change("POST /devices/:id/baselines/:baseline/restore", restore_baseline)
-      both.change_then("POST /devices/:id/copy", copy_settings, report_copy)
+      changes.add(edit both, "POST /devices/:id/baselines/:baseline/restore", restore_baseline)
+      changes.add(edit both, "POST /devices/:id/copy", copy_settings, devices_of_copy, report_copy)
     })
   })
 }
@@ -157,25 +158,35 @@ fn restore_baseline(_: Engineer, edit tx: Tx, id: Int, baseline: Int) {
 
 data Source is Json { from: Int }
 
+data SentCopy { id: Int, source: Source }
+
+fn devices_of_copy(call: changes.Call) -> changes.Needs {
+  sent = call.inputs<SentCopy>()
+  :source_and_spare(source: sent.source.from, spare: sent.id)
+}
+
 // What's kept of a copy for its retries. The library keeps no reply of over 1 MiB, and a report can
 // be 1.2 MB. Without its items' field names it's about half of that.
 data KeptReport { copied: Int, skipped: List<(u16, u8, Reason)> }
 KeptReport is Json { is_saved = true }
 
-fn copy_settings(_: Engineer, edit tx: Tx, id: Int, source: Source) -> Noted<NoNote, KeptReport> {
+fn copy_settings(_: Engineer, edit tx: Tx, id: Int, source: Source) -> KeptReport {
   report = storage.copy_settings(edit tx, source.from, id) catch Refusal(refusal) {
     fail refused(refusal)
   }
 
   skipped = report.skipped.map(item => (item.index, item.sub_index, item.code))
-  Noted { note: (), reply: KeptReport { copied: report.copied, skipped } }
+  KeptReport { copied: report.copied, skipped }
 }
 
-fn report_copy(_: Engineer, edit _tx: Tx, kept: KeptReport) -> CopyReport? {
-  CopyReport {
+fn report_copy(take response: http.Response) -> http.Response {
+  kept = json.decode<KeptReport>(response.bytes() else panic("a copy replies with its report"))
+  report = Reply.respond(CopyReport {
     copied: kept.copied,
     skipped: kept.skipped.map(((index, sub_index, code)) => Skipped { index, sub_index, code }),
-  }
+  })
+
+  if response.is_repeat { report.as_repeat() } else { report }
 }
 
 // ## Refusals

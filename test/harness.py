@@ -40,21 +40,27 @@ def wait_until_listening(server, port):
     raise AssertionError("the server didn't start")
 
 
-def call(status, method, path, body=None, port=PORTS[0], key=None):
-    """Returns the reply's body, which has to come with this status. Bytes are sent as they are."""
+def send(method, path, body=None, port=PORTS[0], key=None):
+    """Returns the reply's status and body. Bytes are sent as they are."""
     headers = {"Content-Type": "application/json", "Authorization": f"Bearer {TOKEN}"}
     if key:
         headers["Idempotency-Key"] = key
     sent = json.dumps(body, ensure_ascii=False).encode() if isinstance(body, dict) else body
-    began = time.monotonic()
     connection = http.client.HTTPConnection("127.0.0.1", port, timeout=120)
     connection.request(method, path, sent, headers)
     reply = connection.getresponse()
     text = reply.read().decode("utf-8-sig")
     connection.close()
+    return reply.status, text
+
+
+def call(status, method, path, body=None, port=PORTS[0], key=None):
+    """Returns the reply's body, which has to come with this status."""
+    began = time.monotonic()
+    got, text = send(method, path, body, port, key)
     if time.monotonic() - began > 0.2:
         print(f"{method} {path}: {time.monotonic() - began:.1f} s", flush=True)
-    assert reply.status == status, (method, path, reply.status, text[:300])
+    assert got == status, (method, path, got, text[:300])
     return text
 
 
