@@ -939,6 +939,26 @@ fn import_mixer() -> Text {
   import_entries("Mixer", [(1, "read_write", speed), (2, "read_write", speed)])
 }
 
+test "a restore takes no body or an empty object, and no query" {
+  with_server(() => {
+    (ann, mixer) = (engineer(), import_mixer())
+    path = "{as_imported(mixer)}/restore"
+    for good in [`{}`, ""] {
+      expect push(ann, mixer, [(1, 1, "5"), (2, 1, "6")]).status() == 204
+      for body in [`{"index": 1}`, `{oops`, `[]`, `null`] {
+        expect ann.post(path, body).status() == 400
+      }
+
+      for query in ["dry_run=true", "index=1"] {
+        expect ann.post("{path}?{query}", "").status() == 400
+      }
+
+      expect pair_of(mixer) == ["5", "6"]
+      expect ann.post(path, good).status() == 204 and pair_of(mixer) == ["7", "7"]
+    }
+  })
+}
+
 test "an entry that another program deleted is on the sheet of differences, and stops a restore" {
   sim.allow_panics(1)  // The restore breaks what it requires.
   with_server(() => {
