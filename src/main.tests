@@ -1371,6 +1371,61 @@ fn good_changes() -> List<GoodChange> {
 
 fn GoodChange.send(self, by: TestClient) -> Reply { by.call(@method, @path, @body) }
 
+// Runs `refuse` before each good change. It has to save nothing, and the change then has to work.
+fn with_each_good_change(refuse: fn(GoodChange)) {
+  with_server(() => {
+    _ = (import_mixer(), import_pair("Source", 1))
+    for change in good_changes() {
+      expect restore(engineer(), "/devices/1/baselines/1").status() == 204
+      set_pair("/devices/1", 5)  // So that a restore would show.
+      before = (stored_entries(), stored_baselines(), test_db.rows("select * from device"))
+      refuse(change)
+      expect (stored_entries(), stored_baselines(), test_db.rows("select * from device")) == before
+      expect change.send(engineer()).status() < 300
+    }
+  })
+}
+
+// It's refused after its caller is, and before its device is looked for.
+fn expect_bad_request(change: GoodChange) {
+  expect change.send(engineer()).status() == 400
+  expect change.send(tool()).status() == 403 and change.send(anonymous()).status() == 401
+  unknown = GoodChange { ..change, path: change.path.replace("/devices/1", "/devices/99") }
+  expect unknown.send(engineer()).status() == 400
+}
+
+test "any change with a query parameter gets 400, and saves nothing" {
+  set_time_limit(2m)
+  with_each_good_change(change => {
+    for query in ["dry_run=true", "dry_run", "id=1", "after=", "=", "&x=1", "%zz"] {
+      expect_bad_request(GoodChange { ..change, path: "{change.path}?{query}" })
+    }
+  })
+}
+
+test "any change with more in its body than it understands gets 400, and saves nothing" {
+  set_time_limit(2m)
+  with_each_good_change(change => {
+    with_a_field = if change.body == `{}` {
+      `{"dry_run": true}`
+    } else {
+      `{"dry_run": true, ` + change.body[1..]
+    }
+
+    bodies: List<Text> = [with_a_field, change.body + `{}`, `{oops`, `[]`, `null`, `""`, " "]
+    for body in bodies { expect_bad_request(GoodChange { ..change, body }) }
+  })
+}
+
+test "a read ignores a query parameter, and a question mark alone isn't one" {
+  with_server(() => {
+    mixer = import_mixer()
+    expect tool().get("{mixer}/entries/1?x=1").status() == 200
+    expect engineer().get("{mixer}/sheet.csv?x=1").status() == 200
+    expect engineer().call("DELETE", "{mixer}/entries/1/1?", " \{ }\n").status() == 204
+  })
+}
+
 // ## Waiting for a busy device
 
 // A statement takes no time in a scene, so this stands in for a change to a large dictionary. It
