@@ -17,6 +17,7 @@
 10. When I copy a device's settings, each one is either copied exactly or listed as skipped.
 11. My copy is saved whole or not at all, and changes nothing but the values that it copies.
 12. Changes to one device take turns, and each is saved whole or not at all.
+13. A change that comes with something that it doesn't understand saves nothing.
 
 ## Other rules
 - Rights belong to a whole entry. Sub-entries can be added to and removed from a read-write or write-only entry only. Entries themselves come from the import alone.
@@ -33,6 +34,7 @@
 - A dictionary has at most 20,000 sub-entries, counting each sub-entry zero. The body of an import or a batch may be 50 MB.
 - Reading an entry of a device that doesn't exist gets `no_such_entry`.
 - The review sheet is in order of index and sub-index, and shows one moment. It leaves write-only values blank. It puts a `'` before a cell that a spreadsheet could run as a formula or alter as a number, and before a value that it could alter in another way, such as a string with a digit or a number of more than 11 characters. A `'` also goes inside a cell, where a comma, a semicolon, a tab or a line break is followed by the start of a formula. A name isn't marked just for having a digit, so a spreadsheet may show DEC1 as a date.
+- What rule 13 covers is the query and the body. Headers that the service doesn't use, such as `If-Match`, are ignored. Its 400 comes after a 401 or a 403, and before a 404. A `?` with nothing after it is no query, and a body of only spaces is malformed.
 - Changes that wait for one device don't hold up requests for others. One that hasn't begun after 30 s gets 503 with `Retry-After`, and saves nothing. A retry of one that's already saved waits in the same queue.
 - Every engineer may change every device, and commissioning tools only read. A token that's listed for both an engineer and a tool counts as a tool's.
 - For a day, a request under a used `Idempotency-Key` is compared with the first, with no limit on tries. So keys have to be long and random, or someone with an engineer's token could guess a write-only value that was sent under one.

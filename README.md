@@ -68,7 +68,7 @@ A device's settings are the values of its read-write and write-only entries. A c
 
 `write_only` means that copying a write-only value could give it away, so it has to be entered by hand. Either the spare's entry can be read, or its type holds only some values of the source's type, and the reply would tell whether this is one. A copy saves no baseline, so save one first if you may want the spare's read-write values back.
 
-A refusal looks like `{"error": "index 8192, sub-index 1: the value doesn't fit the declared type", "code": "does_not_fit"}`. A malformed body gets 400.
+A refusal looks like `{"error": "index 8192, sub-index 1: the value doesn't fit the declared type", "code": "does_not_fit"}`. A malformed body gets 400, and so does a change with an unknown field or any query parameter. A restore or a removal takes no body, or `{}`.
 
 | Status | Codes |
 |-|-|
@@ -110,6 +110,7 @@ Postgres checks three things on each write, from any program that leaves its con
 - A crash during a batch, an import, a restore or a copy, and retries. That an import and its baseline are saved together.
 - That a baseline is only found under its own device, its name is unique there, and the list's order, authors and times.
 - That changes, saves, restores and copies at the same time are answered and saved as if they had taken turns, and that a comparison or a copy has one moment's values.
+- That a change with a query, or a body that it doesn't understand, gets 400 and saves nothing. That's tried on every route that writes.
 - That changes which wait for one device don't hold up another, and that one that has waited too long saves nothing.
 - Sign-in, and that only engineers get the review sheet.
 - That no two devices have the same name, that the largest dictionaries work, and that a large malformed body gets 400.

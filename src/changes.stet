@@ -1,7 +1,8 @@
-// What happens to every change before its handler runs. It waits for its turn here, outside its
-// transaction, so that a queue for one device doesn't use up the database's connections.
+// What happens to every change before its handler runs. It's refused if it comes with anything that
+// the handler wouldn't read. Then it waits for its turn, outside its transaction, so that a queue
+// for one device doesn't use up the database's connections.
 import error
-import json
+import json { Json }
 import type_parts
 import server/db { Tx }
 import server/http { Input }
@@ -41,6 +42,7 @@ pub fn add<A: record of Input, O: row_ids.Searchable + Outcome of db.Recorded>(
 
   // With a time limit, changes have request slots of their own, and far more of them.
   router.with(http.Options { time_limit }, group => group.writes(route.planned, call => {
+    refuse_unread<A>(call)
     key = repeats.key_sent(call, use)
     reply(in_turn(needs(call), () => {
       verbs.change_once<Router, Engineer, A, O, error.Error>(call, key, use, (by, tx) => {
@@ -48,6 +50,25 @@ pub fn add<A: record of Input, O: row_ids.Searchable + Outcome of db.Recorded>(
       })
     }))
   }))
+}
+
+// The library ignores what a handler doesn't read, but whoever sent that meant something by it.
+fn refuse_unread<A: record of Input>(call: Call) {
+  if call.request.target().cut('?').1 is some(query) and not query.is_empty() {
+    fail error.bad_request("a change takes no query parameters")
+  }
+
+  if not reads_body<A> and not call.sent().body().is_empty() {
+    _ = call.sent().json_strict<NoFields>()
+  }
+}
+
+data NoFields is Json {}
+
+const reads_body<A: record of Input>: Bool = {
+  var found = false
+  for _part<F> in A { found = found or F.source == :body }
+  found
 }
 
 data OnDevice { id: Int }
