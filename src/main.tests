@@ -1417,6 +1417,25 @@ test "any change with more in its body than it understands gets 400, and saves n
   })
 }
 
+fn under_key(key: Str) -> TestClient { engineer().with_header("idempotency-key", key) }
+
+test "a key needs 16 characters, and then works as any other does" {
+  with_server(() => {
+    mixer = import_mixer()
+    speed = "{mixer}/entries/1/1"
+    for key in ["job-1", "k".repeat(15)] {
+      expect refusal(under_key(key).put(speed, `{"value": 9}`)) == "400 odd_key"
+    }
+
+    expect value_at(mixer, "1/1") == "7"
+    ann = under_key("k".repeat(16))
+    expect ann.put(speed, `{"value": 9}`).status() == 204 and value_at(mixer, "1/1") == "9"
+    expect engineer().put(speed, `{"value": 7}`).status() == 204
+    expect ann.put(speed, `{"value": 9}`).status() == 204 and value_at(mixer, "1/1") == "7"
+    expect ann.put(speed, `{"value": 8}`).status() == 409
+  })
+}
+
 test "a read ignores a query parameter, and a question mark alone isn't one" {
   with_server(() => {
     mixer = import_mixer()
