@@ -1436,6 +1436,18 @@ test "a key needs 16 characters, and then works as any other does" {
   })
 }
 
+test "any change under a short key gets 400, and saves nothing" {
+  set_time_limit(2m)
+
+  // A space is sent as an empty key.
+  keys = List.filled_by(15, at => "k".repeat(1 + at)) + [" ", "job-1", "é".repeat(15)]
+  with_each_good_change(change => {
+    for key in keys { expect refusal(change.send(under_key(key))) == "400 odd_key" }
+    expect change.send(tool().with_header("idempotency-key", "job-1")).status() == 403
+    expect under_key("job-1").get("/devices").status() == 200
+  })
+}
+
 test "a read ignores a query parameter, and a question mark alone isn't one" {
   with_server(() => {
     mixer = import_mixer()
