@@ -50,7 +50,7 @@ An HTTP service that keeps field devices' parameter dictionaries in Postgres. A 
 - Types are `int8`, `int16`, `int32`, `int64`, `uint8`, `uint16`, `uint32`, `uint64`, `boolean` or `string`.
 - An index in a path may be decimal, or hex after `0x`. In JSON it's a number.
 - **To make many writes to one device, send them as one batch.** A device's changes take turns, and each loads its whole dictionary, which takes about 0.1 s for 10,000 entries. One that hasn't begun after 30 s gets 503, and saves nothing. Other devices don't wait for them.
-- A change that works gets 204, or 201 for an import or a new baseline, or 200 for a copy. To retry one safely, send the same `Idempotency-Key` header each time. Make each key long and random, as `openssl rand -hex 16` does, since a key that can be guessed can give away a write-only value that was sent under it.
+- A change that works gets 204, or 201 for an import or a new baseline, or 200 for a copy. To retry one safely, send the same `Idempotency-Key` header each time. A key of fewer than 16 characters gets 400 `odd_key`. The service can't tell whether a key is random, so make sure that it is, as `openssl rand -hex 16` does. One that can be guessed can give away a write-only value that was sent under it.
 
 A comparison has an item for each sub-entry that's `added` (with no `before`), `removed` (with no `now`) or `changed`. A baseline holds nothing of write-only entries, so `not_compared` lists their indexes. They may have changed, and a restore leaves them as they are.
 
@@ -97,7 +97,7 @@ All but the last of these are about the code that builds, changes, compares and 
 - The compiler checks that only src/storage.stet reads the database. That this file lets no write-only value out is only tested. A new kind of change in `Dictionary.apply` has to be proved to keep the changed device's write-only values secret. Nothing forces such a proof for values that it brings from another device, though copying has one.
 - **Any engineer can find a short write-only value by timing.** Writing the value that's already there is quicker than writing another, and they can copy the secret to a spare again for each guess. A review found a four-digit PIN that way in about two minutes (REVIEWS.md).
 - Write-only values are stored unencrypted, so whoever can read the database can read them.
-- For a day, a retry under an `Idempotency-Key` is compared with that engineer's first request. So with their token and that key, one can test any number of guesses at what they sent, and find a four-digit PIN in seconds. Other callers can't. That's why keys have to be long and random.
+- For a day, a retry under an `Idempotency-Key` is compared with that engineer's first request. So with their token and that key, one can test any number of guesses at what they sent, and find a four-digit PIN in seconds. Other callers can't. That's why keys have to be random, as well as long.
 
 ### Checked at run time
 The service checks a dictionary's counts and types again each time that it saves one. Before a restore, it checks that the baseline has just the device's read-write entries, and that its values fit. It's proved that a baseline of a valid dictionary passes, as long as the entries keep their rights. Before a copy, it checks the source's counts and types.
@@ -110,7 +110,7 @@ Postgres checks three things on each write, from any program that leaves its con
 - A crash during a batch, an import, a restore or a copy, and retries. That an import and its baseline are saved together.
 - That a baseline is only found under its own device, its name is unique there, and the list's order, authors and times.
 - That changes, saves, restores and copies at the same time are answered and saved as if they had taken turns, and that a comparison or a copy has one moment's values.
-- That a change with a query, or a body that it doesn't understand, gets 400 and saves nothing. That's tried on every route that writes.
+- That a change with a query, a body that it doesn't understand or a short key gets 400 and saves nothing. That's tried on every route that writes.
 - That changes which wait for one device don't hold up another, and that one that has waited too long saves nothing.
 - Sign-in, and that only engineers get the review sheet.
 - That no two devices have the same name, that the largest dictionaries work, and that a large malformed body gets 400.

@@ -1,6 +1,6 @@
 // What happens to every change before its handler runs. It's refused if it comes with anything that
-// the handler wouldn't read. Then it waits for its turn, outside its transaction, so that a queue
-// for one device doesn't use up the database's connections.
+// the handler wouldn't read, or with a short retry key. Then it waits for its turn, outside its
+// transaction, so that a queue for one device doesn't use up the database's connections.
 import error
 import json { Json }
 import type_parts
@@ -13,6 +13,8 @@ import server/row_ids
 import server/slots
 import server/verbs { Outcome }
 import ./access { Engineer }
+
+const shortest_key = 16
 
 // A change that hasn't begun by then gets 503.
 const longest_wait = 30s
@@ -44,6 +46,7 @@ pub fn add<A: record of Input, O: row_ids.Searchable + Outcome of db.Recorded>(
   router.with(http.Options { time_limit }, group => group.writes(route.planned, call => {
     refuse_unread<A>(call)
     key = repeats.key_sent(call, use)
+    refuse_short_key(call.request)
     reply(in_turn(needs(call), () => {
       verbs.change_once<Router, Engineer, A, O, error.Error>(call, key, use, (by, tx) => {
         handler(by, edit tx, ..call.inputs<A>())
@@ -69,6 +72,14 @@ const reads_body<A: record of Input>: Bool = {
   var found = false
   for _part<F> in A { found = found or F.source == :body }
   found
+}
+
+// A retry is compared with the first request, so whoever guesses its key can test guesses at that.
+fn refuse_short_key(request: http.Request) {
+  if request.header("idempotency-key") is some(key) and key.char_count() < shortest_key {
+    odd_key = error.bad_request("must have at least {shortest_key} characters", code: "odd_key")
+    fail error.with_field(odd_key, "idempotency-key")
+  }
 }
 
 data OnDevice { id: Int }

@@ -35,6 +35,9 @@ fn client(name: Str) -> TestClient {
 
 fn engineer() -> TestClient { client("ann") }
 fn tool() -> TestClient { client("rig") }
+fn under_key(key: Str) -> TestClient { engineer().with_header("idempotency-key", key) }
+
+const retry_key: Str = "a-key-that-is-long-enough"
 
 test "engineers and tools list the devices, and strangers can't" {
   with_server(() => {
@@ -310,7 +313,7 @@ test "whatever fails, a batch is saved whole or not at all" {
 
 test "a retry under the same key doesn't undo a later write" {
   with_server(() => {
-    (device, ann) = (import_drive(), engineer().with_header("idempotency-key", "first"))
+    (device, ann) = (import_drive(), under_key(retry_key))
     expect push(ann, device, [(8192, 1, "1")]).status() == 204
     expect push(client("bo"), device, [(8192, 1, "2")]).status() == 204
     expect push(ann, device, [(8192, 1, "1")]).status() == 204
@@ -437,7 +440,7 @@ test "no reply on any route depends on a write-only value" {
     .replace("false", "true")
 
   two_worlds.run(with_server, worlds => {
-    (ann, bo) = (engineer().with_header("idempotency-key", "1"), client("bo"))
+    (ann, bo) = (under_key(retry_key), client("bo"))
     _ = worlds.secretly_either(
       owner: ann,
       outsiders: [bo, tool()],
@@ -447,7 +450,7 @@ test "no reply on any route depends on a write-only value" {
 
     // Only Ann can tell the worlds apart, since her retry is compared with what she sent herself.
     _ = ann.post("/devices", lock)
-    expect refusal(bo.with_header("idempotency-key", "1").post("/devices", lock))
+    expect refusal(bo.with_header("idempotency-key", retry_key).post("/devices", lock))
       == "409 name_taken"
 
     // Bo's guess is right in one world only. The other three secrets stay for the calls that
@@ -701,7 +704,7 @@ test "a baseline needs a device, and a good name that the device's others don't 
 
 test "a save that's retried under its key gets the same id" {
   with_server(() => {
-    (device, ann) = (import_line_drive(), engineer().with_header("idempotency-key", "first"))
+    (device, ann) = (import_line_drive(), under_key(retry_key))
     id = save(ann, device, "Week 2").int_at("id")
     again = save(ann, device, "Week 2")
     expect again.status() == 201 and again.int_at("id") == id
@@ -901,7 +904,7 @@ test "a restore brings back a sub-entry's type" {
 
 test "a restore that's retried under its key doesn't undo a later write" {
   with_server(() => {
-    (device, ann) = (import_line_drive(), engineer().with_header("idempotency-key", "first"))
+    (device, ann) = (import_line_drive(), under_key(retry_key))
     expect restore(ann, as_imported(device)).status() == 204
     expect push(client("bo"), device, [(8192, 1, "2")]).status() == 204
     expect restore(ann, as_imported(device)).status() == 204
@@ -1232,7 +1235,7 @@ test "a copy needs an engineer, and two devices that exist and differ" {
 test "a copy that's retried under its key gets the first reply, and doesn't undo a later write" {
   with_server(() => {
     (old_drive, spare) = old_drive_and_spare()
-    ann = engineer().with_header("idempotency-key", "first")
+    ann = under_key(retry_key)
     expect copy_settings(ann, old_drive, spare).status() == 200
     expect push(engineer(), spare, [(8192, 1, "5")]).status() == 204
     expect engineer().delete("{old_drive}/entries/8192/3").status() == 204
@@ -1240,7 +1243,7 @@ test "a copy that's retried under its key gets the first reply, and doesn't undo
     expect again.body == `{"copied":3,"skipped":[]}` and again.header("x-already-done") == "1"
     expect value_at(spare, "8192/1") == "5"
 
-    expect copy_settings(engineer().with_header("idempotency-key", "second"), old_drive, spare).body
+    expect copy_settings(under_key("{retry_key}-2"), old_drive, spare).body
       == `{"copied":2,"skipped":[]}`
     expect values_at(spare, ["8192/1", "8192/3", "8192/0"]) == ["900", `"Line B"`, "3"]
   })
@@ -1301,7 +1304,7 @@ test "whatever fails, a copy is saved whole or not at all, and a retry gets its 
   set_time_limit(5m)
   with_server(() => {
     (source, spare) = (import_pair("Source", 7), import_pair("Spare", 0))
-    ann = engineer().with_header("idempotency-key", "first")
+    ann = under_key(retry_key)
     reply = simulate(() => copy_settings(ann, source, spare))
     stored = test_db.rows(
       "select distinct sub_entries -> 0 -> 1 ->> 'value' from entry where device_id = 2"
@@ -1416,8 +1419,6 @@ test "any change with more in its body than it understands gets 400, and saves n
     for body in bodies { expect_bad_request(GoodChange { ..change, body }) }
   })
 }
-
-fn under_key(key: Str) -> TestClient { engineer().with_header("idempotency-key", key) }
 
 test "a key needs 16 characters, and then works as any other does" {
   with_server(() => {

@@ -42,7 +42,7 @@ def try_full_of_bytes():
 
     empty = import_device("Empty", [])
     for port in PORTS:
-        assert copy(source, empty, port, key="to-empty") == all_skipped(full_of(1), "no_such_entry")
+        assert copy(source, empty, port, key="copy-to-the-empty-one") == all_skipped(full_of(1), "no_such_entry")
 
 
 def try_longest_reply():
@@ -52,11 +52,11 @@ def try_longest_reply():
     source = import_device("Longest", entries)
     spare = import_device("Bare", [entry(it["index"], []) for it in entries])
     expected = all_skipped(entries, "no_such_sub_entry")
-    assert copy(source, spare, key="longest") == expected
+    assert copy(source, spare, key="the-longest-reply") == expected
 
     # The retry gets the first reply, though a new copy wouldn't.
     call(204, "POST", f"{spare}/entries/65535", sub_entry(255, "uint8", 7))
-    assert copy(source, spare, PORTS[1], key="longest") == expected
+    assert copy(source, spare, PORTS[1], key="the-longest-reply") == expected
     assert values(spare) == ["7"]
 
 
