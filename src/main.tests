@@ -2,6 +2,7 @@
 import csv
 import json
 import keys { FakeKeys }
+import random
 import sim
 import sql
 import tasks
@@ -1344,6 +1345,84 @@ test "copies in opposite directions take turns, and don't swap the values" {
     })
 
     expect statuses == [200, 200] and pair_of(devices[0]) == pair_of(devices[1])
+  })
+}
+
+// ## Timing a guess
+// A scene's work takes no time, so these compare what Postgres is given to do.
+
+// From now on, Postgres notes each entry that's written, and whether its sub-entries were sent.
+fn note_work() {
+  with db.Pool = db.new_pool(), db.Db = test_db.of_scene() {
+    db.transaction(tx => {
+      tx.execute("create table work (id serial, note text)")
+      tx.execute("""
+        create function note_work() returns trigger language plpgsql as $$
+        begin
+          insert into work (note) values (concat_ws(' ', new.index, tg_name));
+          return null;
+        end $$
+        """)
+      tx.execute("""
+        create trigger written after insert or update on entry
+        for each row execute function note_work()
+        """)
+      tx.execute("""
+        create trigger sent after update of sub_entries on entry
+        for each row execute function note_work()
+        """)
+    })
+  }
+}
+
+// Returns what's noted while a change that has to work is made.
+fn work_of(change: fn() -> Reply) -> List<Text?> {
+  notes: Sql = "select note from work order by id"
+  earlier = test_db.rows(notes).size
+  expect change().status() < 300
+  test_db.rows(notes)[earlier..].map(cells => cells[0])
+}
+
+fn import_lock(name: Str, pin: Int, others: [Text] = []) -> Text {
+  first = "1 PIN uint16 {pin}"
+  import_entries(name, [(8448, "write_only", [first[..]] + others.map(other => other[..]))])
+}
+
+fn put_pin(by: TestClient, device: Str, pin: Int, sub_index: Int = 1) -> Reply {
+  by.put("{device}/entries/8448/{sub_index}", "\{\"value\": {pin}}")
+}
+
+test "a right guess at a write-only value takes the same work as a wrong one" {
+  set_time_limit(2m)
+  var rng = random.new(1)
+  strings = List.filled_by(each(254, 0), at => {
+    letters = List.filled_by(254, _ => "{Char('a' + u8(rng.below(26)))}")
+    "{2 + at} Filler string \"{letters.join("")}\""
+  })
+
+  with_server(() => {
+    (bo, source) = (client("bo"), import_lock("Lock", 4821))
+    spare = import_lock("Spare lock", 0, strings)
+    sheet = bo.get("{spare}/sheet.csv").body
+    note_work()
+    for guess in [4821, 4820] {
+      expect copy_settings(bo, source, spare).body == `{"copied":1,"skipped":[]}`
+      in_write = work_of(() => put_pin(bo, spare, guess))
+      in_copy = work_of(() => copy_settings(bo, source, spare))
+      in_batch = work_of(() => push(bo, spare, [(8448, 1, "{guess}")]))
+      for work in [in_write, in_copy, in_batch] { expect work == ["8448 sent", "8448 written"] }
+      expect bo.get("{spare}/sheet.csv").body == sheet
+    }
+  })
+}
+
+test "a change writes no entry that it doesn't touch, and no readable value that's already there" {
+  with_server(() => {
+    device = import_line_drive()
+    note_work()
+    expect work_of(() => push(engineer(), device, [(8192, 1, "1500")])).is_empty()
+    expect work_of(() => push(engineer(), device, [(8192, 1, "9")]))
+      == ["8192 sent", "8192 written"]
   })
 }
 
