@@ -1416,6 +1416,64 @@ test "a right guess at a write-only value takes the same work as a wrong one" {
   })
 }
 
+type Pin = Int where 4820 <= it <= 4822
+type PinIndex = Int where 1 <= it <= 3
+
+// All that Bo can do to his spare, which has PINs at 1 to 3.
+type Probe =
+  | write(PinIndex, Pin)
+  | batch(List<(PinIndex, Pin)>)
+  | copy_again
+  | put_back(PinIndex, Pin)
+  | restore
+
+type Probes = List<Probe> where it.size <= 8
+
+fn Probe.send(self, source: Str, spare: Str) -> Reply {
+  bo = client("bo")
+  match self {
+    :write(at, pin) => put_pin(bo, spare, pin, at)
+    :batch(writes) => {
+      pins = writes.map(((_, pin)) => "{pin}")
+      push(bo, spare, List.filled_by(writes.size, i => (8448, Int(writes[i].0), pins[i][..])))
+    }
+    :copy_again => copy_settings(bo, source, spare)
+    :put_back(at, pin) => {
+      expect bo.delete("{spare}/entries/8448/{at}").status() == 204
+      body = "\{\"sub_index\": {at}, \"name\": \"PIN\", \"type\": \"uint16\", \"value\": {pin}}"
+      bo.post("{spare}/entries/8448", body)
+    }
+    :restore => restore(bo, as_imported(spare))
+  }
+}
+
+// Returns the work for each probe, and the room that the spare's entry then takes.
+fn work_against(secret: Int, probes: [Probe]) -> List<(List<Text?>, List<List<Text?>>)> {
+  // The entry is large enough for Postgres to want to compress it.
+  source = import_lock("Lock {secret}", secret)
+  spare = import_lock("Spare {secret}", 0, List.filled_by(60, at => "{2 + at} PIN uint16 0"))
+  probes.map(probe => {
+    work = work_of(() => probe.send(source, spare))
+    (
+      work,
+      test_db.rows("select pg_column_size(sub_entries) from entry order by device_id desc limit 1"),
+    )
+  })
+}
+
+test "whatever is done to a spare, Postgres does the same work for one secret as for another" (
+  drawn: Probes,
+) {
+  set_time_limit(5m)
+
+  // Few runs are made, so each one starts with a guess beside the secret, and one over it.
+  first: List<Probe> = [:copy_again, :write(2, 4821), :batch([(1, 4820), (1, 4821)])]
+  with_server(() => {
+    note_work()
+    expect work_against(4821, first + drawn) == work_against(4822, first + drawn)
+  })
+}
+
 test "a change writes no entry that it doesn't touch, and no readable value that's already there" {
   with_server(() => {
     device = import_line_drive()

@@ -1,6 +1,7 @@
 // Proves that nothing a caller is told depends on a write-only value, by doing the same to two
 // dictionaries that differ only in those values. They read the same, a change is refused in the
-// same way, and they still differ only in those values afterward. Nothing calls this code.
+// same way, it leaves the same sub-entries to be saved, and they still differ only in those values
+// afterward. Nothing calls this code.
 part of dictionaries
 
 // These don't ask `Rights.is_readable`, or a mistake there would change the rule with the code.
@@ -24,6 +25,14 @@ spec fn are_alike(a: Dictionary, b: Dictionary) -> Bool {
     and every index, entry in a.entries {
       b.entries.get(index) is some(other) and entries_are_alike(entry, other)
     }
+}
+
+// Storage only saves what a change leaves different, and a caller can time that.
+spec fn differ_alike(was_a: Dictionary, a: Dictionary, was_b: Dictionary, b: Dictionary) -> Bool {
+  every index: u16, sub_index: u8 {
+    (sub_entry_at(a, index, sub_index) == sub_entry_at(was_a, index, sub_index))
+      == (sub_entry_at(b, index, sub_index) == sub_entry_at(was_b, index, sub_index))
+  }
 }
 
 // These two are all that storage gives a handler of an entry, for a reply or for the sheet.
@@ -78,6 +87,7 @@ pub fn changes_agree(edit a: Dictionary, edit b: Dictionary, change: Change) -> 
   proved require are_alike(a, b)
   claim result
   claim are_alike(a, b)
+  claim differ_alike(old a, a, old b, b)
 
   // Without this, a new case could pass by doing nothing.
   claim answers_agree(to_a: change, to_b: change) returned true
@@ -96,6 +106,7 @@ fn batches_agree(edit a: Dictionary, edit b: Dictionary, writes: List<Write>) ->
   proved require are_alike(a, b)
   claim result
   claim are_alike(a, b)
+  claim differ_alike(old a, a, old b, b)
 
   prove every write in writes {
     is_allowed(a, write) == is_allowed(b, write) and refusal_of(a, write) == refusal_of(b, write)
@@ -163,6 +174,7 @@ fn additions_agree(edit a: Dictionary, edit b: Dictionary, index: u16, new: NewS
   proved require are_alike(a, b)
   claim result
   claim are_alike(a, b)
+  claim differ_alike(old a, a, old b, b)
 
   // One is full only if the other is.
   prove a.entries.values().map(entry => entry.sub_zero)
@@ -190,6 +202,7 @@ fn removals_agree(edit a: Dictionary, edit b: Dictionary, index: u16, sub_index:
   proved require are_alike(a, b)
   claim result
   claim are_alike(a, b)
+  claim differ_alike(old a, a, old b, b)
 
   is_same = answers_agree(edit a, edit b, :remove(index, sub_index), :remove(index, sub_index))
 
@@ -207,6 +220,7 @@ fn restores_agree(edit a: Dictionary, edit b: Dictionary, baseline: Baseline) ->
   proved require are_alike(a, b)
   claim result
   claim are_alike(a, b)
+  claim differ_alike(old a, a, old b, b)
 
   // One would be too large only if the other would.
   prove a.entries.keys().map(index => 1 + sub_zero_if_restored(a, baseline, index))
@@ -226,6 +240,7 @@ pub fn copies_agree(
   proved require are_alike(a, b), are_alike(from_a, from_b)
   claim result
   claim are_alike(a, b)
+  claim differ_alike(old a, a, old b, b)
 
   prove every index: u16, sub_index: u8 {
     is_setting(from_a, index, sub_index) == is_setting(from_b, index, sub_index)
