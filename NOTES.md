@@ -1,15 +1,14 @@
 # Notes
 
 ## Open questions
-- Should a write-only setting be copied to a narrower write-only type when its value happens to fit? The ticket copies any value that fits, but the reply would then tell something of a secret, such as that a PIN is under 256. For now rule 5 wins, and it's skipped.
-- Does rule 5 cover what an engineer could learn by timing? Writing the value that's already there is quicker (1.4 ms against 1.7 ms). A wrong guess used to destroy the secret, but now it can be copied to a spare again for each guess, so a short PIN could be found. For now write-only settings are copied, as the ticket asks. The choices are to skip them all, or to rewrite a write-only entry's row on every write.
+- Is rule 14 worth a little speed on wide dictionaries? A right guess that's written beside a secret compresses better, which can be timed, and Postgres can only turn compression off for all entries. So for now it's off. Other changes were to get no slower, but one write to a full dictionary with 30 to 255 sub-entries to an entry takes up to a tenth longer (60 ms against 55 ms), and such entries can take ten times the disk. Small dictionaries, and those of many short entries, are as quick as they were.
 
 ## Rules that must always hold
 1. Sub-entry zero always tells me how many other sub-entries its entry has.
 2. A sub-entry never holds a value that doesn't fit its type.
 3. A constant or read-only entry stays exactly as I imported it.
 4. My batch of writes is saved whole or not at all, and changes nothing that it doesn't name.
-5. Nobody is shown a write-only value.
+5. Nobody is shown a write-only value, even by how long an answer takes.
 6. Only engineers change a dictionary.
 7. A baseline never changes once it's saved.
 8. The differences are exactly what differs between the baseline and the device's read-write entries.
@@ -18,6 +17,7 @@
 11. My copy is saved whole or not at all, and changes nothing but the values that it copies.
 12. Changes to one device take turns, and each is saved whole or not at all.
 13. A change that comes with something that it doesn't understand saves nothing.
+14. Nobody can test a guess at a write-only value by timing a change.
 
 ## Other rules
 - Rights belong to a whole entry. Sub-entries can be added to and removed from a read-write or write-only entry only. Entries themselves come from the import alone.

@@ -66,7 +66,7 @@ A device's settings are the values of its read-write and write-only entries. A c
       {"index": 8192, "sub_index": 2, "code": "does_not_fit"},
       {"index": 8448, "sub_index": 1, "code": "write_only"}]}
 
-`write_only` means that copying a write-only value could give it away, so it has to be entered by hand. Either the spare's entry can be read, or its type holds only some values of the source's type, and the reply would tell whether this is one. A copy saves no baseline, so save one first if you may want the spare's read-write values back.
+`write_only` means that copying a write-only value could give it away, so it has to be entered by hand. Either the spare's entry can be read, or its type holds only some values of the source's type, and the reply would tell whether this is one. A copy saves no baseline, so save one first if you may want the spare's read-write values back. **No baseline undoes a copy over a write-only value,** since baselines hold none of those.
 
 A refusal looks like `{"error": "index 8192, sub-index 1: the value doesn't fit the declared type", "code": "does_not_fit"}`. A malformed body gets 400, and so does a change with an unknown field or any query parameter. A restore or a removal takes no body, or `{}`.
 
@@ -89,14 +89,14 @@ All but the last of these are about the code that builds, changes, compares and 
 - **Comparing.** The differences are exactly the sub-entries whose name, type, value or presence differs between the baseline and the read-write entries, including each sub-entry zero. Each is listed once and in order, with both sides as they are and the right one of `added`, `removed` and `changed`. `not_compared` is exactly the write-only entries, in order.
 - **Restoring.** A restore is accepted exactly when it would leave at most 20,000 sub-entries. Each read-write entry is then as it is in the baseline, nothing else has changed, and a comparison with that baseline finds no differences. A refused restore changes nothing.
 - **Copying.** Each of the source's settings is either copied unaltered or listed as skipped, with the right code. The list is in order and has no repeats, and `copied` counts the rest. A read-write setting is copied if, and only if, it fits a writable sub-entry at the same address in the spare. For a write-only setting, that sub-entry has to be write-only too, and its type has to hold every value of the source's type. Nothing changes but the values that are copied.
-- **Write-only values.** What an answer says never depends on a stored write-only value. That covers reads, baselines, comparisons, batches, additions, removals, restores and copies, and no change moves such a value to where it can be read. An engineer can still find one by how long an answer takes, as described below.
+- **Write-only values.** What an answer says never depends on a stored write-only value. That covers reads, baselines, comparisons, batches, additions, removals, restores and copies, and no change moves such a value to where it can be read. Nor does it depend on such a value which sub-entries a change leaves different, and so to be saved.
 - **Roles.** Every route asks its caller to sign in, and every route that writes or is under `/baselines` asks for the staff role. That engineers have that role, and tools don't, is only tested.
 
 ### Where the proofs stop
 - The rules under "Counts and types" and "After the import" cover any route that's added, since the compiler checks that every write to the database either goes through the function that has those claims, or is the one that adds a baseline. The other rules about dictionaries are proved of single functions. That the routes and storage call those rightly, and save or send just what they give, is only tested.
 - The compiler checks that only src/storage.stet reads the database. That this file lets no write-only value out is only tested. A new kind of change in `Dictionary.apply` has to be proved to keep the changed device's write-only values secret. Nothing forces such a proof for values that it brings from another device, though copying has one.
-- **Any engineer can find a short write-only value by timing.** Writing the value that's already there is quicker than writing another, and they can copy the secret to a spare again for each guess. A review found a four-digit PIN that way in about two minutes (REVIEWS.md).
-- Write-only values are stored unencrypted, so whoever can read the database can read them.
+- **Timing can still tell how long a write-only value is,** since a longer one takes longer to load and save. That's a string's length, a number's count of digits and its sign, and whether it's 0 or ends in 0000, which Postgres stores in less room. `true` is a letter shorter than `false`. Each is a matter of a few bytes' work, but an engineer can repeat it at will. So give a secret a length that needn't be kept secret.
+- Write-only values are stored unencrypted, so whoever can read the database can read them. **Backups hold them in plain text too.**
 - For a day, a retry under an `Idempotency-Key` is compared with that engineer's first request. So with their token and that key, one can test any number of guesses at what they sent, and find a four-digit PIN in seconds. Other callers can't. That's why keys have to be random, as well as long.
 
 ### Checked at run time
@@ -107,6 +107,7 @@ Postgres checks three things on each write, from any program that leaves its con
 ### Only tested
 - Reading a request, saving and loading, and writing the JSON and the sheets. A plain model is compared with the server after generated imports, changes, saves, restores and copies.
 - That no reply's bytes depend on a write-only value. Every route is called on two servers whose secrets differ. Another test looks for a secret in the log.
+- That Postgres writes the same rows, of the same size, whether a guess at a write-only value is right or wrong. That the two then take the same time was only measured by hand, with slow/timed_guesses.py.
 - A crash during a batch, an import, a restore or a copy, and retries. That an import and its baseline are saved together.
 - That a baseline is only found under its own device, its name is unique there, and the list's order, authors and times.
 - That changes, saves, restores and copies at the same time are answered and saved as if they had taken turns, and that a comparison or a copy has one moment's values.

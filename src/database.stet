@@ -89,5 +89,12 @@ pub Migrations is db.Schema {
     ).ignorable(),
     db_rules.on_update("baseline_is_unchanged", "baseline", "false").ignorable(),
     db_rules.on_delete("baseline_is_kept", "baseline", "false").ignorable(),
+
+    // A guess that's written beside a write-only value would compress better if it was right, and
+    // take less time to save. The target keeps as many rows in one piece as it can.
+    db.step(
+      "sub_entries_are_not_compressed",
+      "alter table entry alter column sub_entries set storage external, set (toast_tuple_target = 8160)",
+    ).ignorable(),
   ]
 }

@@ -72,15 +72,22 @@ fn one_of_each() -> Dictionary {
   ])
 }
 
+// It's as if the write-only sub-entry 1 at this index had been written once.
+fn Dictionary.written_at(take self, index: Int) -> Dictionary {
+  @entries[index].sub_entries.value[1].times_written = 1
+  self
+}
+
 test "a batch changes what it names, and the last write to an address wins" {
   var drive = one_of_each()
   drive.write_all([write(3, 2, 1), write(4, 1, 255), write(3, 2, 0)])
-  expect drive == imported([
-    entry(1, :constant, [byte(1, 10)]),
-    entry(2, :read_only, [byte(1, 20)]),
-    entry(3, :read_write, [byte(1, 30), byte(2, 0)]),
-    entry(4, :write_only, [byte(1, 255)]),
-  ])
+  expect drive
+    == imported([
+      entry(1, :constant, [byte(1, 10)]),
+      entry(2, :read_only, [byte(1, 20)]),
+      entry(3, :read_write, [byte(1, 30), byte(2, 0)]),
+      entry(4, :write_only, [byte(1, 255)]),
+    ]).written_at(4)
 }
 
 test "one refused write, wherever it comes, stops the whole batch" {
@@ -201,12 +208,13 @@ test "a copy takes the writable values, and leaves the constant and read-only on
     entry(4, :write_only, [byte(1, 41)]),
   ])
   expect spare.copy_from(source) == CopyReport { copied: 3 }
-  expect spare == imported([
-    entry(1, :constant, [byte(1, 10)]),
-    entry(2, :read_only, [byte(1, 20)]),
-    entry(3, :read_write, [byte(1, 30), byte(2, 32)]),
-    entry(4, :write_only, [byte(1, 41)]),
-  ])
+  expect spare
+    == imported([
+      entry(1, :constant, [byte(1, 10)]),
+      entry(2, :read_only, [byte(1, 20)]),
+      entry(3, :read_write, [byte(1, 30), byte(2, 32)]),
+      entry(4, :write_only, [byte(1, 41)]),
+    ]).written_at(4)
 }
 
 test "skipped settings are in order, from the lowest address to the highest" {
@@ -219,7 +227,8 @@ test "skipped settings are in order, from the lowest address to the highest" {
     entry(7, rights, []),
     entry(2, rights, [byte(2, 1), byte(1, 20)]),
   ]))
-  expect report.copied == 1 and spare.entries[4] == entry(4, :write_only, [byte(1, 1)]).build()
+  expected = imported([entry(4, :write_only, [byte(1, 1)])]).written_at(4)
+  expect report.copied == 1 and spare.entries[4] == expected.entries[4]
   expect skipped(report) == [
     "0/1 no_such_entry",
     "2/1 not_writable",
@@ -254,6 +263,11 @@ test "a write-only setting is only copied where it stays secret, whatever its va
     var spare = with_one(rights, declared, before)
     report = spare.copy_from(with_one(:write_only, :uint16, pin))
     expect report.skipped.first()?.code == code and report.copied + report.skipped.size == 1
-    expect spare == with_one(rights, declared, if code is none { pin } else { before })
+    expect spare
+      == if code is none {
+        with_one(rights, declared, pin).written_at(1)
+      } else {
+        with_one(rights, declared, before)
+      }
   }
 }

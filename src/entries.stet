@@ -18,7 +18,17 @@ pub table Rights | is_readable: Bool | is_writable: Bool {
 pub Rights is Json
 pub Rights is Row
 
-pub data SubEntry { name: Name, declared: Type, value: Value }
+pub data SubEntry {
+  name: Name,
+  declared: Type,
+
+  // Only a write-only sub-entry counts these, so that each write leaves it different and has to be
+  // saved. Otherwise a right guess at its value would be quicker than a wrong one. A column of its
+  // own wouldn't do, since only the columns that differ are saved. It's before the value so that a
+  // comparison stops here.
+  times_written: Int? = none,
+  value: Value,
+}
 
 pub SubEntry is Json {
   is_saved = true
@@ -89,6 +99,7 @@ pub fn Entry.write(edit self, sub_index: u8, value: Value) {
   edit target = @sub_entries.value.get(sub_index) else fail Reason.no_such_sub_entry
   if not value.fits(target.declared) { fail Reason.does_not_fit }
   target.value = value
+  if not @rights.is_readable { target.times_written = (target.times_written else 0) + 1 }
 }
 
 pub const sub_zero_name = "Number of sub-entries"
