@@ -184,7 +184,8 @@ spec fn is_copied(
 ) -> Bool {
   sub_entry_at(before, index, sub_index) is some(own)
     and sub_entry_at(source, index, sub_index) is some(setting)
-    and sub_entry_at(after, index, sub_index) == SubEntry { ..own, value: setting.value }
+    and sub_entry_at(after, index, sub_index)
+      == with_value(own, setting.value, is_secret_at(before, index))
 }
 
 // Why a setting is skipped, if it is.
@@ -207,7 +208,7 @@ spec fn after_copy(spare: Dictionary, source: Dictionary, index: u16, sub_index:
   setting = sub_entry_at(source, index, sub_index) else return own
   is_taken =
     is_setting(source, index, sub_index) and obstacle(spare, source, index, sub_index) is none
-  if is_taken { SubEntry { ..own, value: setting.value } } else { own }
+  if is_taken { with_value(own, setting.value, is_secret_at(spare, index)) } else { own }
 }
 
 spec fn skipped_among(settings: [Address], spare: Dictionary, source: Dictionary) -> [Skipped] {

@@ -5,7 +5,7 @@ import json { Json }
 import maps
 import sql { Row }
 import ./entries { Entry, Name, Reason, Rights, SubEntry }
-import ./values { SentValue, Type }
+import ./values { SentValue, Type, Value }
 
 // Every change loads the whole dictionary, so its size has a limit.
 const max_sub_entries = 20_000
@@ -129,13 +129,21 @@ pub fn Dictionary.write_all(edit self, writes: [Write]) {
   // Each sub-entry holds the last value that was written to it, and keeps its name and type.
   claim every index: u16, sub_index: u8 {
     if succeeds {
-      sub_entry_at(self, index, sub_index)
-        == after_writes(sub_entry_at(old self, index, sub_index), index, sub_index, writes)
+      sub_entry_at(self, index, sub_index) == after_writes(
+        sub_entry_at(old self, index, sub_index),
+        is_secret_at(old self, index),
+        index,
+        sub_index,
+        writes,
+      )
     }
   }
 
+  claim counts_writes(old self, self)
+
   var staged = copy self
   for done, write in writes {
+    invariant counts_writes(self, staged)
     invariant every earlier in writes[..done] { is_allowed(self, earlier) }
     invariant every index: u16, sub_index: u8 {
       sub_entry_at(staged, index, sub_index)?.declared
@@ -143,8 +151,13 @@ pub fn Dictionary.write_all(edit self, writes: [Write]) {
     }
 
     invariant every index: u16, sub_index: u8 {
-      sub_entry_at(staged, index, sub_index)
-        == after_writes(sub_entry_at(self, index, sub_index), index, sub_index, writes[..done])
+      sub_entry_at(staged, index, sub_index) == after_writes(
+        sub_entry_at(self, index, sub_index),
+        is_secret_at(self, index),
+        index,
+        sub_index,
+        writes[..done],
+      )
     }
 
     staged.write(write)
@@ -162,10 +175,17 @@ fn Dictionary.write(edit self, write: Write) {
   claim @entries.get(write.index)?.sub_zero == (old @entries).get(write.index)?.sub_zero
   claim every index: u16, sub_index: u8 {
     if succeeds {
-      sub_entry_at(self, index, sub_index)
-        == after_write(sub_entry_at(old self, index, sub_index), index, sub_index, write)
+      sub_entry_at(self, index, sub_index) == after_write(
+        sub_entry_at(old self, index, sub_index),
+        is_secret_at(old self, index),
+        index,
+        sub_index,
+        write,
+      )
     }
   }
+
+  claim counts_writes(old self, self)
 
   edit entry = @entries.get(write.index)
     else fail Refusal { index: write.index, sub_index: write.sub_index, reason: :no_such_entry }
@@ -335,17 +355,52 @@ spec fn keeps_other_entries(before: Dictionary, after: Dictionary, changed: u16)
   }
 }
 
-spec fn after_write(before: SubEntry?, index: u16, sub_index: u8, write: Write) -> SubEntry? {
-  if write.index != index or write.sub_index != sub_index { return before }
-  SubEntry { ..try before, value: write.sent.value }
+spec fn is_secret_at(dictionary: Dictionary, index: u16) -> Bool {
+  dictionary.entries.get(index)?.rights == Rights.write_only
 }
 
-spec fn after_writes(before: SubEntry?, index: u16, sub_index: u8, writes: [Write]) -> SubEntry? {
+spec fn times_written(sub_entry: SubEntry?) -> Int { sub_entry?.times_written else 0 }
+
+// It keeps its name and type, and a write-only one counts the write.
+spec fn with_value(before: SubEntry, value: Value, is_secret: Bool) -> SubEntry {
+  count = if is_secret { Int.of(times_written(before) + 1) } else { before.times_written }
+  SubEntry { ..before, times_written: count, value }
+}
+
+spec fn after_write(
+  before: SubEntry?,
+  is_secret: Bool,
+  index: u16,
+  sub_index: u8,
+  write: Write,
+) -> SubEntry? {
+  if write.index != index or write.sub_index != sub_index { return before }
+  with_value(try before, write.sent.value, is_secret)
+}
+
+spec fn after_writes(
+  before: SubEntry?,
+  is_secret: Bool,
+  index: u16,
+  sub_index: u8,
+  writes: [Write],
+) -> SubEntry? {
   last = writes.last() else return before
   after_write(
-    after_writes(before, index, sub_index, writes[..writes.size - 1]),
+    after_writes(before, is_secret, index, sub_index, writes[..writes.size - 1]),
+    is_secret,
     index,
     sub_index,
     last,
   )
+}
+
+// A write-only sub-entry is either untouched, or has a higher count.
+spec fn counts_writes(before: Dictionary, after: Dictionary) -> Bool {
+  every index: u16, sub_index: u8 {
+    not is_secret_at(before, index)
+      or sub_entry_at(after, index, sub_index) == sub_entry_at(before, index, sub_index)
+      or times_written(sub_entry_at(after, index, sub_index))
+        > times_written(sub_entry_at(before, index, sub_index))
+  }
 }

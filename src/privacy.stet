@@ -16,7 +16,11 @@ spec fn entries_are_alike(a: Entry, b: Entry) -> Bool {
 }
 
 spec fn sub_entries_are_alike(a: SubEntry?, b: SubEntry?, is_secret: Bool) -> Bool {
-  if is_secret { a?.name == b?.name and a?.declared == b?.declared } else { a == b }
+  if is_secret {
+    a?.name == b?.name and a?.declared == b?.declared and a?.times_written == b?.times_written
+  } else {
+    a == b
+  }
 }
 
 spec fn are_alike(a: Dictionary, b: Dictionary) -> Bool {
@@ -116,8 +120,20 @@ fn batches_agree(edit a: Dictionary, edit b: Dictionary, writes: List<Write>) ->
     == writes.find_where(write => not is_allowed(b, write))
   prove every index: u16, sub_index: u8 {
     sub_entries_are_alike(
-      after_writes(sub_entry_at(a, index, sub_index), index, sub_index, writes),
-      after_writes(sub_entry_at(b, index, sub_index), index, sub_index, writes),
+      after_writes(
+        sub_entry_at(a, index, sub_index),
+        is_secret_at(a, index),
+        index,
+        sub_index,
+        writes,
+      ),
+      after_writes(
+        sub_entry_at(b, index, sub_index),
+        is_secret_at(b, index),
+        index,
+        sub_index,
+        writes,
+      ),
       is_secret: a.entries.get(index)?.rights == Rights.write_only,
     )
   } by {
@@ -130,7 +146,32 @@ fn batches_agree(edit a: Dictionary, edit b: Dictionary, writes: List<Write>) ->
     )
   }
 
+  spec is_accepted = every write in writes { is_allowed(a, write) }
   is_same = answers_agree(edit a, edit b, :writes(writes), :writes(writes))
+  prove counts_writes(old a, a) and counts_writes(old b, b)
+  prove keeps_rights(old a, a) and keeps_rights(old b, b)
+  prove is_accepted or (identical(a, old a) and identical(b, old b))
+  prove every index: u16, sub_index: u8 {
+    not is_accepted
+      or sub_entry_at(a, index, sub_index) == after_writes(
+        sub_entry_at(old a, index, sub_index),
+        is_secret_at(old a, index),
+        index,
+        sub_index,
+        writes,
+      )
+  }
+
+  prove every index: u16, sub_index: u8 {
+    not is_accepted
+      or sub_entry_at(b, index, sub_index) == after_writes(
+        sub_entry_at(old b, index, sub_index),
+        is_secret_at(old b, index),
+        index,
+        sub_index,
+        writes,
+      )
+  }
 
   // The batch's claims go by address, so compare the two that way first.
   prove every index: u16, sub_index: u8 {
@@ -156,14 +197,28 @@ fn batches_agree(edit a: Dictionary, edit b: Dictionary, writes: List<Write>) ->
     }
   }
 
+  proof counts_show_differences(old a, a, old b, b)
   is_same
+}
+
+// A secret differs just if its count does, and the counts are the same in both.
+proof fn counts_show_differences(
+  was_a: Dictionary,
+  a: Dictionary,
+  was_b: Dictionary,
+  b: Dictionary,
+) {
+  require are_alike(was_a, was_b), are_alike(a, b), keeps_rights(was_a, a)
+  require counts_writes(was_a, a), counts_writes(was_b, b)
+
+  claim differ_alike(was_a, a, was_b, b)
 }
 
 proof fn writes_keep_alike(a: SubEntry?, b: SubEntry?, index: u16, sub_index: u8, writes: [Write]) {
   claim if sub_entries_are_alike(a, b, is_secret: true) {
     sub_entries_are_alike(
-      after_writes(a, index, sub_index, writes),
-      after_writes(b, index, sub_index, writes),
+      after_writes(a, true, index, sub_index, writes),
+      after_writes(b, true, index, sub_index, writes),
       is_secret: true,
     )
   }
@@ -227,7 +282,12 @@ fn restores_agree(edit a: Dictionary, edit b: Dictionary, baseline: Baseline) ->
     == b.entries.keys().map(index => 1 + sub_zero_if_restored(b, baseline, index))
   prove count_if_restored(a, baseline) == count_if_restored(b, baseline)
 
-  answers_agree(edit a, edit b, :restore(baseline), :restore(baseline))
+  is_same = answers_agree(edit a, edit b, :restore(baseline), :restore(baseline))
+  prove keeps_rights(old a, a)
+  prove counts_writes(old a, a) and counts_writes(old b, b)
+  prove are_alike(a, b)
+  proof counts_show_differences(old a, a, old b, b)
+  is_same
 }
 
 // A copy carries write-only values of its own, so here the two sources differ in those too.
