@@ -143,7 +143,6 @@ pub fn Dictionary.write_all(edit self, writes: [Write]) {
 
   var staged = copy self
   for done, write in writes {
-    invariant counts_writes(self, staged)
     invariant every earlier in writes[..done] { is_allowed(self, earlier) }
     invariant every index: u16, sub_index: u8 {
       sub_entry_at(staged, index, sub_index)?.declared

@@ -46,6 +46,11 @@ pub proof fn reads_agree(a: Entry, b: Entry, index: u16, sub_index: u8) {
   claim a.read(sub_index) == b.read(sub_index)
   claim a.listing(index) == b.listing(index)
 
+  prove every at: u8 { a.sub_entries.value.has(at) == b.sub_entries.value.has(at) }
+  prove every at: u8 {
+    a.sub_entries.value.keys().sorted().has(at) == b.sub_entries.value.keys().sorted().has(at)
+  }
+
   same_members_sorted(
     a.sub_entries.value.keys().sorted(),
     b.sub_entries.value.keys().sorted(),
