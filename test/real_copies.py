@@ -75,6 +75,18 @@ def try_full_dictionaries(width):
     assert values(spare) == [first] * len(indexes) * width
 
 
+def try_full_of_secrets(width):
+    """Every row of these is saved on each copy or batch, though no value changes."""
+    name, secret = "\x01" * 100, "\x02" * 255
+    indexes, sub_indexes = range(MAX_SUB_ENTRIES // (width + 1)), range(1, width + 1)
+    strings = [sub_entry(at, "string", secret, name) for at in sub_indexes]
+    entries = [entry(index, strings, name, "write_only") for index in indexes]
+    source, spare = (import_device(f"{role}, {width} secrets wide", entries) for role in ("Source", "Spare"))
+    writes = [{"index": i, "sub_index": at, "value": secret} for i in indexes for at in sub_indexes]
+    call(204, "POST", f"{source}/writes", {"writes": writes})
+    assert copy(source, spare) == {"copied": len(writes), "skipped": []}
+
+
 def import_pair(name):
     return import_device(name, [entry(index, [sub_entry(1, "uint16", 0)]) for index in (1, 2)])
 
@@ -123,3 +135,5 @@ with two_servers():
     try_longest_reply()
     for width in (0, 1, 249):
         try_full_dictionaries(width)
+    for width in (1, 249):
+        try_full_of_secrets(width)
