@@ -35,7 +35,7 @@
 - Reading an entry of a device that doesn't exist gets `no_such_entry`.
 - The review sheet is in order of index and sub-index, and shows one moment. It leaves write-only values blank. It puts a `'` before a cell that a spreadsheet could run as a formula or alter as a number, and before a value that it could alter in another way, such as a string with a digit or a number of more than 11 characters. A `'` also goes inside a cell, where a comma, a semicolon, a tab or a line break is followed by the start of a formula. A name isn't marked just for having a digit, so a spreadsheet may show DEC1 as a date.
 - What rule 13 covers is the query and the body. Headers that the service doesn't use, such as `If-Match`, are ignored. Its 400 comes after a 401 or a 403, and before a 404. A `?` with nothing after it is no query, and a body of only spaces is malformed.
-- Changes that wait for one device don't hold up requests for others. One that hasn't begun after 30 s gets 503 with `Retry-After`, and saves nothing. A retry of one that's already saved waits in the same queue.
+- Changes that wait for one device don't hold up requests for others. One that hasn't begun after 30 s gets 503 with `Retry-After`, and saves nothing. A retry of one that's already saved waits in the same queue. Waiting changes still count toward the server's limits on open connections and on memory for bodies, which all devices share.
 - Every engineer may change every device, and commissioning tools only read. A token that's listed for both an engineer and a tool counts as a tool's.
 - For a day, a request under a used `Idempotency-Key` is compared with the first, with no limit on tries. A key of under 16 characters gets 400 `odd_key`, even on a retry of something that an earlier release saved under it. Keys have to be random too, or someone with an engineer's token could guess a write-only value that was sent under one.
 - Only this service reads or writes the database, and write-only values are stored unencrypted. If another program stores a value that doesn't fit, it's shown as it is, and other changes to that device, and copies from it, get 500 until it's overwritten. If it adds or deletes a read-write entry, restoring an earlier baseline gets 500 and changes nothing.

@@ -50,7 +50,7 @@ An HTTP service that keeps field devices' parameter dictionaries in Postgres. A 
 - Types are `int8`, `int16`, `int32`, `int64`, `uint8`, `uint16`, `uint32`, `uint64`, `boolean` or `string`.
 - An index in a path may be decimal, or hex after `0x`. In JSON it's a number.
 - **To make many writes to one device, send them as one batch.** A device's changes take turns, and each loads its whole dictionary, which takes about 0.1 s for 10,000 entries. One that hasn't begun after 30 s gets 503, and saves nothing. Other devices don't wait for them.
-- A change that works gets 204, or 201 for an import or a new baseline, or 200 for a copy. To retry one safely, send the same `Idempotency-Key` header each time. A key of fewer than 16 characters gets 400 `odd_key`. The service can't tell whether a key is random, so make sure that it is, as `openssl rand -hex 16` does. One that can be guessed can give away a write-only value that was sent under it.
+- A change that works gets 204, or 201 for an import or a new baseline, or 200 for a copy. To retry one safely, send the same `Idempotency-Key` header each time. A key of fewer than 16 characters gets 400 `odd_key`. The service can't tell whether a key is random, so make sure that it is, as `openssl rand -hex 16` does. A key that can be guessed can give away a write-only value that was sent under it.
 
 A comparison has an item for each sub-entry that's `added` (with no `before`), `removed` (with no `now`) or `changed`. A baseline holds nothing of write-only entries, so `not_compared` lists their indexes. They may have changed, and a restore leaves them as they are.
 
@@ -89,13 +89,13 @@ All but the last of these are about the code that builds, changes, compares and 
 - **Comparing.** The differences are exactly the sub-entries whose name, type, value or presence differs between the baseline and the read-write entries, including each sub-entry zero. Each is listed once and in order, with both sides as they are and the right one of `added`, `removed` and `changed`. `not_compared` is exactly the write-only entries, in order.
 - **Restoring.** A restore is accepted exactly when it would leave at most 20,000 sub-entries. Each read-write entry is then as it is in the baseline, nothing else has changed, and a comparison with that baseline finds no differences. A refused restore changes nothing.
 - **Copying.** Each of the source's settings is either copied unaltered or listed as skipped, with the right code. The list is in order and has no repeats, and `copied` counts the rest. A read-write setting is copied if, and only if, it fits a writable sub-entry at the same address in the spare. For a write-only setting, that sub-entry has to be write-only too, and its type has to hold every value of the source's type. Nothing changes but the values that are copied.
-- **Write-only values.** What an answer says never depends on a stored write-only value. That covers reads, baselines, comparisons, batches, additions, removals, restores and copies, and no change moves such a value to where it can be read. Nor does it depend on such a value which sub-entries a change leaves different, and so to be saved.
+- **Write-only values.** What an answer says never depends on a stored write-only value. That covers reads, baselines, comparisons, batches, additions, removals, restores and copies, and no change moves such a value to where it can be read. A change also leaves the same sub-entries to be saved whatever those values are, because a write-only sub-entry keeps a hidden count of its writes. "Nothing else changes", above, leaves out that count.
 - **Roles.** Every route asks its caller to sign in, and every route that writes or is under `/baselines` asks for the staff role. That engineers have that role, and tools don't, is only tested.
 
 ### Where the proofs stop
 - The rules under "Counts and types" and "After the import" cover any route that's added, since the compiler checks that every write to the database either goes through the function that has those claims, or is the one that adds a baseline. The other rules about dictionaries are proved of single functions. That the routes and storage call those rightly, and save or send just what they give, is only tested.
 - The compiler checks that only src/storage.stet reads the database. That this file lets no write-only value out is only tested. A new kind of change in `Dictionary.apply` has to be proved to keep the changed device's write-only values secret. Nothing forces such a proof for values that it brings from another device, though copying has one.
-- **Timing can still tell how long a write-only value is,** since a longer one takes longer to load and save. That's a string's length, a number's count of digits and its sign, and whether it's 0 or ends in 0000, which Postgres stores in less room. `true` is a letter shorter than `false`. Each is a matter of a few bytes' work, but an engineer can repeat it at will. So give a secret a length that needn't be kept secret.
+- **Timing can still tell how long a write-only value is,** since a longer one takes longer to load and save. That's a string's length, a number's count of digits and its sign, and whether it's 0 or ends in 0000, which Postgres stores in less room. `true` is a letter shorter than `false`. Each is a matter of a few bytes' work, but an engineer can repeat it at will. So don't rely on a secret's length, or a write-only boolean, staying hidden.
 - Write-only values are stored unencrypted, so whoever can read the database can read them. **Backups hold them in plain text too.**
 - For a day, a retry under an `Idempotency-Key` is compared with that engineer's first request. So with their token and that key, one can test any number of guesses at what they sent, and find a four-digit PIN in seconds. Other callers can't. That's why keys have to be random, as well as long.
 

@@ -1707,7 +1707,7 @@ test "copies that wait for one device hold up neither their spares nor other dev
 }
 
 // It's more than the 512 requests that the library runs at once by default.
-test "a queue of any length holds up no other device, and a write that gets 503 isn't saved" {
+test "a very long queue holds up no other device, and a write that gets 503 isn't saved" {
   set_time_limit(5m)
   with_server(() => {
     (busy, mixer) = (import_counters(700), import_mixer())
