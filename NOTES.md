@@ -1,23 +1,17 @@
 # Notes
 
-## Open questions
-- Is rule 14 worth a little speed on wide dictionaries? A right guess that's written beside a secret compresses better, which can be timed, and Postgres can only turn compression off for all entries. So for now it's off. Other changes were to get no slower, but one write to a full dictionary with 30 to 255 sub-entries to an entry takes up to a tenth longer (60 ms against 55 ms), and such entries can take ten times the disk. Small dictionaries, and those of many short entries, are as quick as they were.
-
 ## Rules that must always hold
 1. Sub-entry zero always tells me how many other sub-entries its entry has.
 2. A sub-entry never holds a value that doesn't fit its type.
 3. A constant or read-only entry stays exactly as I imported it.
-4. My batch of writes is saved whole or not at all, and changes nothing that it doesn't name.
-5. Nobody is shown a write-only value, even by how long an answer takes.
-6. Only engineers change a dictionary.
-7. A baseline never changes once it's saved.
-8. The differences are exactly what differs between the baseline and the device's read-write entries.
-9. My restore is saved whole or not at all, and right after it there are no differences from that baseline.
-10. When I copy a device's settings, each one is either copied exactly or listed as skipped.
-11. My copy is saved whole or not at all, and changes nothing but the values that it copies.
-12. Changes to one device take turns, and each is saved whole or not at all.
-13. A change that comes with something that it doesn't understand saves nothing.
-14. Nobody can test a guess at a write-only value by timing a change.
+4. Changes to one device take turns, and each is saved whole or not at all.
+5. My batch, restore or copy changes nothing but what it writes, restores or copies.
+6. A change that comes with a query or a body that it doesn't understand saves nothing.
+7. Only engineers change a dictionary.
+8. Nobody is shown a write-only value, or can test a guess at one by how long an answer takes.
+9. A baseline never changes once it's saved.
+10. The differences are exactly what differs between the baseline and the device's read-write entries, and right after I restore that baseline there are none.
+11. When I copy a device's settings, each one is either copied exactly or listed as skipped.
 
 ## Other rules
 - Rights belong to a whole entry. Sub-entries can be added to and removed from a read-write or write-only entry only. Entries themselves come from the import alone.
@@ -34,10 +28,11 @@
 - A dictionary has at most 20,000 sub-entries, counting each sub-entry zero. The body of an import or a batch may be 50 MB.
 - Reading an entry of a device that doesn't exist gets `no_such_entry`.
 - The review sheet is in order of index and sub-index, and shows one moment. It leaves write-only values blank. It puts a `'` before a cell that a spreadsheet could run as a formula or alter as a number, and before a value that it could alter in another way, such as a string with a digit or a number of more than 11 characters. A `'` also goes inside a cell, where a comma, a semicolon, a tab or a line break is followed by the start of a formula. A name isn't marked just for having a digit, so a spreadsheet may show DEC1 as a date.
-- What rule 13 covers is the query and the body. Headers that the service doesn't use, such as `If-Match`, are ignored. Its 400 comes after a 401 or a 403, and before a 404. A `?` with nothing after it is no query, and a body of only spaces is malformed.
+- Headers that the service doesn't use, such as `If-Match`, are ignored. The 400 for rule 6 comes after a 401 or a 403, and before a 404. A `?` with nothing after it is no query, and a body of only spaces is malformed.
 - Changes that wait for one device don't hold up requests for others. One that hasn't begun after 30 s gets 503 with `Retry-After`, and saves nothing. A retry of one that's already saved waits in the same queue. Waiting changes still count toward the server's limits on open connections and on memory for bodies, which all devices share.
 - Every engineer may change every device, and commissioning tools only read. A token that's listed for both an engineer and a tool counts as a tool's.
 - For a day, a request under a used `Idempotency-Key` is compared with the first, with no limit on tries. A key of under 16 characters gets 400 `odd_key`, even on a retry of something that an earlier release saved under it. Keys have to be random too, or someone with an engineer's token could guess a write-only value that was sent under one.
+- Postgres doesn't compress entries, because a right guess that's written beside a secret would compress better, and that can be timed. It can't be turned off for write-only entries alone. So one write to a full dictionary with 30 to 255 sub-entries to an entry takes up to a tenth longer (60 ms against 55 ms), and such entries can take ten times the disk. Keeping a secret is worth that.
 - Only this service reads or writes the database, and write-only values are stored unencrypted. If another program stores a value that doesn't fit, it's shown as it is, and other changes to that device, and copies from it, get 500 until it's overwritten. If it adds or deletes a read-write entry, restoring an earlier baseline gets 500 and changes nothing.
 - If another program has stored a repeated sub-index, or one outside 1 to 255, the upgrade that starts to refuse those stops at startup until that row is repaired. A constant or read-only row can only be repaired between `alter table entry disable trigger user` and `alter table entry enable trigger user`, in one transaction.
 
