@@ -30,6 +30,18 @@ fn with_server(scene: fn()) {
   test_db.run(main, database.Migrations.steps, settings: token_settings, scene)
 }
 
+// How many of the migrations each earlier release had.
+table Release      | migrations: Size {
+  first            | 8
+  before_baselines | 11
+}
+
+// The scene starts on that release's tables, with these rows in them.
+fn with_database_of(release: Release, inserts: [Sql], autostart: Bool, scene: fn()) {
+  steps = database.Migrations.steps[..release.migrations]
+  test_db.run(main, steps, autostart: autostart, settings: token_settings, inserts: inserts, scene)
+}
+
 fn client(name: Str) -> TestClient {
   as_user(name).with_header("authorization", "Bearer [REDACTED]{name}")
 }
@@ -71,6 +83,15 @@ fn import_drive(name: Str = "Drive") -> Text {
 
 fn stored_entries() -> List<List<Text?>> {
   test_db.rows("select * from entry order by device_id, index")
+}
+
+// Runs the statements in one transaction, as another program might.
+fn run_sql(statements: [sql.Statement]) {
+  with db.Pool = db.new_pool(), db.Db = test_db.of_scene() {
+    db.transaction(tx => {
+      for statement in statements { tx.execute(statement) }
+    })
+  }
 }
 
 fn refusal(reply: Reply) -> Text { "{reply.status()} {reply.text_at("code")}" }
@@ -405,21 +426,15 @@ test "the database itself refuses a wrong count, and a change to a constant or r
   with_server(() => {
     _ = import_drive()
     before = stored_entries()
-    with db.Pool = db.new_pool(), db.Db = test_db.of_scene() {
-      expect db.transaction(
-        tx => tx.execute("update entry set sub_zero = 5 where index = 8192")
-      ) fails
-      for index in [4096, 4120] {
-        expect db.transaction(
-          tx => tx.execute("update entry set rights = 'read_write' where index = {index}")
-        ) fails
-        expect db.transaction(tx => tx.execute("delete from entry where index = {index}")) fails
-      }
-
-      expect stored_entries() == before
-      db.transaction(tx => tx.execute("update entry set name = 'Slope' where index = 8192"))
-      expect stored_entries() != before
+    expect run_sql(["update entry set sub_zero = 5 where index = 8192"]) fails
+    for index in [4096, 4120] {
+      expect run_sql(["update entry set rights = 'read_write' where index = {index}"]) fails
+      expect run_sql(["delete from entry where index = {index}"]) fails
     }
+
+    expect stored_entries() == before
+    run_sql(["update entry set name = 'Slope' where index = 8192"])
+    expect stored_entries() != before
   })
 }
 
@@ -501,24 +516,16 @@ test "a write-only value goes to the database alone, even if it's refused or can
     ]
 
     // Another program leaves a secret that doesn't fit its type, and then one that isn't a value.
-    with db.Pool = db.new_pool(), db.Db = test_db.of_scene() {
-      db.transaction(
-        tx => tx.execute(
-          "update entry set sub_entries = replace(sub_entries::text, 'string', 'uint8')::jsonb"
-        )
-      )
-      refused.push(ann.put("{entry}/2", `{"value": 1}`))
-      db.transaction(
-        tx => tx.execute(
-          "update entry set sub_entries = replace(sub_entries::text, '\"sesame\"', '[\"sesame\"]')::jsonb"
-        )
-      )
-      refused.append([
-        ann.put("{entry}/2", `{"value": 1}`),
-        ann.get(entry),
-        ann.get("/devices/1/sheet.csv"),
-      ])
-    }
+    run_sql(["update entry set sub_entries = replace(sub_entries::text, 'string', 'uint8')::jsonb"])
+    refused.push(ann.put("{entry}/2", `{"value": 1}`))
+    run_sql([
+      "update entry set sub_entries = replace(sub_entries::text, '\"sesame\"', '[\"sesame\"]')::jsonb",
+    ])
+    refused.append([
+      ann.put("{entry}/2", `{"value": 1}`),
+      ann.get(entry),
+      ann.get("/devices/1/sheet.csv"),
+    ])
 
     expect refused.map(reply => reply.status()) == [409, 422, 422, 400, 400, 500, 500, 500, 500]
     expect not refused.any(reply => reply.contains("sesame"))
@@ -531,13 +538,13 @@ fn store_directly(index: Int, sub_zero: Int, sub_indexes: [Str]) {
   pairs =
     sub_indexes.map(at => `[AT, {"name": "Step", "type": "uint8", "value": 9}]`.replace("AT", at))
   list = "[{pairs.join(", ")}]"
-  with db.Pool = db.new_pool(), db.Db = test_db.of_scene() {
-    db.transaction(tx => tx.execute("""
+  run_sql([
+    """
       insert into entry values (1, {index}, 'Steps', 'read_write', {sub_zero}, {list}::text::jsonb)
       on conflict (device_id, index)
       do update set sub_zero = excluded.sub_zero, sub_entries = excluded.sub_entries
-      """))
-  }
+      """,
+  ])
 }
 
 test "the database refuses a list whose length isn't its count of sub-entries" {
@@ -560,26 +567,18 @@ test "the database refuses a list whose length isn't its count of sub-entries" {
 }
 
 test "a list that got past the first release's check stops the upgrade, until it's repaired" {
-  first_release = database.Migrations.steps[..8]
   inserts: [Sql] = ["insert into device (name) values ('Drive')"]
-  test_db.run(
-    main,
-    first_release,
-    autostart: false,
-    settings: token_settings,
-    inserts: inserts,
-    () => {
-      store_directly(8192, 2, ["1", each("1", "0")])
-      since = checkpoint()
-      expect start_command("").wait_for_exit(10s) == 2
-      expect since.was_logged("violates sub_indexes_are_counted")
+  with_database_of(:first, inserts, autostart: false, () => {
+    store_directly(8192, 2, ["1", each("1", "0")])
+    since = checkpoint()
+    expect start_command("").wait_for_exit(10s) == 2
+    expect since.was_logged("violates sub_indexes_are_counted")
 
-      store_directly(8192, 2, ["1", "2"])
-      start([])
-      expect becomes_true(10s, () => tool().get("/devices").end is :status(200))
-      expect value_at("/devices/1", "8192/0") == "2"
-    },
-  )
+    store_directly(8192, 2, ["1", "2"])
+    start([])
+    expect becomes_true(10s, () => tool().get("/devices").end is :status(200))
+    expect value_at("/devices/1", "8192/0") == "2"
+  })
 }
 
 test "such a list in a constant entry is repaired with the table's triggers off" {
@@ -590,33 +589,22 @@ test "such a list in a constant entry is repaired with the table's triggers off"
         '[[0, \{"name": "Step", "type": "uint8", "value": 9}]]')
       """,
   ]
-  test_db.run(
-    main,
-    database.Migrations.steps[..8],
-    autostart: false,
-    settings: token_settings,
-    inserts: inserts,
-    () => {
-      expect start_command("").wait_for_exit(10s) == 2
-      with db.Pool = db.new_pool(), db.Db = test_db.of_scene() {
-        expect db.transaction(tx => repair_first_sub_index(edit tx)) fails
-        db.transaction(tx => {
-          tx.execute("alter table entry disable trigger user")
-          repair_first_sub_index(edit tx)
-          tx.execute("alter table entry enable trigger user")
-        })
+  with_database_of(:first, inserts, autostart: false, () => {
+    expect start_command("").wait_for_exit(10s) == 2
+    repair: sql.Statement =
+      "update entry set sub_entries = jsonb_set(sub_entries, array['0', '0'], '1')"
+    expect run_sql([repair]) fails
+    run_sql([
+      "alter table entry disable trigger user",
+      repair,
+      "alter table entry enable trigger user",
+    ])
 
-        start([])
-        expect becomes_true(10s, () => tool().get("/devices").end is :status(200))
-        expect value_at("/devices/1", "4096/1") == "9"
-        expect db.transaction(tx => tx.execute("delete from entry")) fails
-      }
-    },
-  )
-}
-
-fn repair_first_sub_index(edit tx: db.Tx) {
-  tx.execute("update entry set sub_entries = jsonb_set(sub_entries, array['0', '0'], '1')")
+    start([])
+    expect becomes_true(10s, () => tool().get("/devices").end is :status(200))
+    expect value_at("/devices/1", "4096/1") == "9"
+    expect run_sql(["delete from entry"]) fails
+  })
 }
 
 // ## Baselines
@@ -721,11 +709,9 @@ test "a baseline holds only read-write entries, and the database refuses to chan
       == [["8192"]]
 
     before = stored_baselines()
-    with db.Pool = db.new_pool(), db.Db = test_db.of_scene() {
-      expect db.transaction(tx => tx.execute("update baseline set content = '[]'")) fails
-      expect db.transaction(tx => tx.execute("update baseline set saved_by = 'bo'")) fails
-      expect db.transaction(tx => tx.execute("delete from baseline")) fails
-    }
+    expect run_sql(["update baseline set content = '[]'"]) fails
+    expect run_sql(["update baseline set saved_by = 'bo'"]) fails
+    expect run_sql(["delete from baseline"]) fails
 
     expect stored_baselines() == before
   })
@@ -752,13 +738,7 @@ fn with_older_device(scene: fn()) {
       from generate_series(1, 2) index
       """,
   ]
-  test_db.run(
-    main,
-    database.Migrations.steps[..11],
-    settings: token_settings,
-    inserts: inserts,
-    scene,
-  )
+  with_database_of(:before_baselines, inserts, autostart: true, scene)
 }
 
 test "a device that was imported before there were baselines starts with none" {
@@ -967,9 +947,7 @@ test "an entry that another program deleted is on the sheet of differences, and 
   sim.allow_panics(1)  // The restore breaks what it requires.
   with_server(() => {
     baseline = as_imported(import_mixer())
-    with db.Pool = db.new_pool(), db.Db = test_db.of_scene() {
-      db.transaction(tx => tx.execute("delete from entry where index = 2"))
-    }
+    run_sql(["delete from entry where index = 2"])
 
     expect differences(baseline) == ["2/0 removed", "2/1 removed"]
     sheet = engineer().get("{baseline}/differences.csv")
@@ -988,12 +966,12 @@ test "an entry that another program deleted is on the sheet of differences, and 
 test "a misfit that another program stored can't get into a baseline, and a restore repairs it" {
   with_server(() => {
     device = import_line_drive()
-    with db.Pool = db.new_pool(), db.Db = test_db.of_scene() {
-      db.transaction(tx => tx.execute("""
+    run_sql([
+      """
         update entry set sub_entries = replace(sub_entries::text, '1500', '70000')::jsonb
         where index = 8192
-        """))
-    }
+        """,
+    ])
 
     expect save(engineer(), device, "Week 2").status() == 500 and stored_baselines().size == 1
     expect differences(as_imported(device)) == ["8192/1 changed"]
@@ -1273,12 +1251,12 @@ test "a write-only setting reaches the spare's write-only entry, and nowhere tha
 test "a misfit that another program stored isn't copied, and a copy onto it repairs it" {
   with_server(() => {
     (old_drive, spare) = old_drive_and_spare()
-    with db.Pool = db.new_pool(), db.Db = test_db.of_scene() {
-      db.transaction(tx => tx.execute("""
+    run_sql([
+      """
         update entry set sub_entries = replace(sub_entries::text, '1500', '70000')::jsonb
         where device_id = 2 and index = 8192
-        """))
-    }
+        """,
+    ])
 
     before = stored_entries()
     expect copy_settings(engineer(), spare, old_drive).status() == 500
@@ -1353,26 +1331,24 @@ test "copies in opposite directions take turns, and don't swap the values" {
 
 // From now on, Postgres notes each entry that's written, and whether its sub-entries were sent.
 fn note_work() {
-  with db.Pool = db.new_pool(), db.Db = test_db.of_scene() {
-    db.transaction(tx => {
-      tx.execute("create table work (id serial, note text)")
-      tx.execute("""
-        create function note_work() returns trigger language plpgsql as $$
-        begin
-          insert into work (note) values (concat_ws(' ', new.index, tg_name));
-          return null;
-        end $$
-        """)
-      tx.execute("""
-        create trigger written after insert or update on entry
-        for each row execute function note_work()
-        """)
-      tx.execute("""
-        create trigger sent after update of sub_entries on entry
-        for each row execute function note_work()
-        """)
-    })
-  }
+  run_sql([
+    "create table work (id serial, note text)",
+    """
+      create function note_work() returns trigger language plpgsql as $$
+      begin
+        insert into work (note) values (concat_ws(' ', new.index, tg_name));
+        return null;
+      end $$
+      """,
+    """
+      create trigger written after insert or update on entry
+      for each row execute function note_work()
+      """,
+    """
+      create trigger sent after update of sub_entries on entry
+      for each row execute function note_work()
+      """,
+  ])
 }
 
 // Returns what's noted while a change that has to work is made.
