@@ -160,9 +160,9 @@ fn set_up_team(name: Str) -> Customer {
   (ann, device) = (engineer(), import_drive(name))
   expect push(ann, device, [(8192, 1, "900")]).status() == 204
   expect ann.put("{device}/entries/8192/1", `{"value": 1}`).status() == 204
-  expect add_byte(ann, "{device}/entries/8192", 4).status() == 204
+  expect add_sub_entry(ann, "{device}/entries/8192", "4 Step uint8 9").status() == 204
   expect ann.delete("{device}/entries/8192/4").status() == 204
-  expect save(ann, device, "Week 2").status() == 201
+  expect save_baseline(ann, device, "Week 2").status() == 201
   expect restore(ann, as_imported(device)).status() == 204
   expect copy_settings(ann, device, import_drive("{name}'s spare")).status() == 200
   Customer {
@@ -343,19 +343,20 @@ test "a retry under the same key doesn't undo a later write" {
   })
 }
 
-fn add_byte(by: TestClient, entry: Str, sub_index: Int, value: Int = 9) -> Reply {
-  body = json.object()
-    .put("sub_index", sub_index)
-    .put("name", "Step")
-    .put("type", "uint8")
-    .put("value", value)
-  by.post(entry, body.finish())
+// A sub-entry is given as its sub-index, name, type and JSON value, as in "1 Speed uint16 900".
+fn sub_entry_json(sub_entry: Str) -> Text {
+  words = sub_entry.words().list()
+  "\{\"sub_index\": {words[0]}, \"name\": \"{words[1]}\", \"type\": \"{words[2]}\", \"value\": {words[3..].join(" ")}}"
+}
+
+fn add_sub_entry(by: TestClient, entry: Str, sub_entry: Str) -> Reply {
+  by.post(entry, sub_entry_json(sub_entry))
 }
 
 test "sub-entry zero follows what's added and removed" {
   with_server(() => {
     device = import_drive()
-    expect add_byte(engineer(), "{device}/entries/0x2000", 255).status() == 204
+    expect add_sub_entry(engineer(), "{device}/entries/0x2000", "255 Step uint8 9").status() == 204
     expect value_at(device, "0x2000/0") == "5" and value_at(device, "0x2000/255") == "9"
     expect engineer().delete("{device}/entries/0x2000/1").status() == 204
     expect value_at(device, "0x2000/0") == "4" and value_at(device, "0x2000/2") == "-5"
@@ -367,15 +368,18 @@ test "a refused addition or removal changes nothing" {
   with_server(() => {
     (ann, device) = (engineer(), import_drive())
     (ramp, before) = ("{device}/entries/0x2000", stored_entries())
-    expect refusal(add_byte(ann, ramp, 0)) == "422 sub_index_zero"
-    expect refusal(add_byte(ann, ramp, 1)) == "409 sub_index_taken"
-    expect refusal(add_byte(ann, ramp, 4, value: 256)) == "422 does_not_fit"
-    expect refusal(add_byte(ann, "{device}/entries/0x1000", 2)) == "409 not_writable"
-    expect refusal(add_byte(ann, "{device}/entries/0x2001", 1)) == "404 no_such_entry"
+    expect refusal(add_sub_entry(ann, ramp, "0 Step uint8 9")) == "422 sub_index_zero"
+    expect refusal(add_sub_entry(ann, ramp, "1 Step uint8 9")) == "409 sub_index_taken"
+    expect refusal(add_sub_entry(ann, ramp, "4 Step uint8 256")) == "422 does_not_fit"
+    expect refusal(add_sub_entry(ann, "{device}/entries/0x1000", "2 Step uint8 9"))
+      == "409 not_writable"
+    expect refusal(add_sub_entry(ann, "{device}/entries/0x2001", "1 Step uint8 9"))
+      == "404 no_such_entry"
     expect refusal(ann.delete("{ramp}/0")) == "422 sub_index_zero"
     expect refusal(ann.delete("{ramp}/4")) == "404 no_such_sub_entry"
     expect refusal(ann.delete("{device}/entries/0x1018/4")) == "409 not_writable"
-    expect add_byte(tool(), ramp, 4).status() == 403 and tool().delete("{ramp}/1").status() == 403
+    expect add_sub_entry(tool(), ramp, "4 Step uint8 9").status() == 403
+    expect tool().delete("{ramp}/1").status() == 403
     expect stored_entries() == before
   })
 }
@@ -386,8 +390,8 @@ test "sub-entry zero is right after engineers add and remove at once" {
     ramp = "{device}/entries/0x2000"
     statuses = tasks.map_index(6, i => match i {
       0 | 1 => client(["ann", "bo"][i]).delete("{ramp}/1").status()
-      2 | 3 => add_byte(engineer(), ramp, 10).status()
-      else => add_byte(client("bo"), ramp, 10 + i).status()
+      2 | 3 => add_sub_entry(engineer(), ramp, "10 Step uint8 9").status()
+      else => add_sub_entry(client("bo"), ramp, "{10 + i} Step uint8 9").status()
     })
 
     expect statuses.sorted() == [204, 204, 204, 204, 404, 409]
@@ -475,13 +479,14 @@ test "no reply on any route depends on a write-only value" {
     expect bo.put("{entry}/4", `{"value": "sesame"}`).status() == 204
     for sub_index in 1..=3 {
       expect bo.put("{entry}/{sub_index}", `{"value": 9223372036854775808}`).status() == 422
-      expect add_byte(bo, entry, sub_index).status() == 409
+      expect add_sub_entry(bo, entry, "{sub_index} Step uint8 9").status() == 409
     }
 
-    expect add_byte(bo, entry, 5).status() == 204 and add_byte(tool(), entry, 5).status() == 403
+    expect add_sub_entry(bo, entry, "5 Step uint8 9").status() == 204
+    expect add_sub_entry(tool(), entry, "5 Step uint8 9").status() == 403
     expect bo.delete("{entry}/5").status() == 204
     expect push(bo, "/devices/1", [(1, 1, `"sesame"`), (1, 2, "0"), (1, 0, "0")]).status() == 422
-    expect save(bo, "/devices/1", "Lock").status() == 201
+    expect save_baseline(bo, "/devices/1", "Lock").status() == 201
     expect restore(bo, "/devices/1/baselines/1").status() == 204
 
     // One spare would show the secrets. The other's number is too narrow for one world's.
@@ -626,7 +631,7 @@ fn import_line_drive() -> Text {
   "/devices/{engineer().post("/devices", line_drive).int_at("id")}"
 }
 
-fn save(by: TestClient, device: Str, name: Str) -> Reply {
+fn save_baseline(by: TestClient, device: Str, name: Str) -> Reply {
   by.post("{device}/baselines", json.object().put("name", name).finish())
 }
 
@@ -645,10 +650,10 @@ test "a device's baselines are listed oldest first, with who saved each and when
     (device, other) = (import_line_drive(), import_drive("Spare"))
     move_clock(24h)
     before = Clock.now()
-    id = save(client("bo"), device, "Week 2").int_at("id")
+    id = save_baseline(client("bo"), device, "Week 2").int_at("id")
     after = Clock.now()
-    expect save(engineer(), other, "Week 2").status() == 201
-    expect save(engineer(), device, "A trial").status() == 201
+    expect save_baseline(engineer(), other, "Week 2").status() == 201
+    expect save_baseline(engineer(), device, "A trial").status() == 201
     expect listed_baselines(device) == ["As imported by ann", "Week 2 by bo", "A trial by ann"]
 
     page = engineer().get("{device}/baselines")
@@ -663,7 +668,7 @@ test "baselines are listed 100 at a time" {
   with_server(() => {
     device = import_line_drive()
     for week in 1..=101 {
-      expect save(engineer(), device, "Week {week}").status() == 201
+      expect save_baseline(engineer(), device, "Week {week}").status() == 201
     }
 
     first = engineer().get("{device}/baselines")
@@ -676,33 +681,33 @@ test "baselines are listed 100 at a time" {
 test "a baseline needs a device, and a good name that the device's others don't have" {
   with_server(() => {
     device = import_line_drive()
-    expect save(client("bo"), device, "Week 2").status() == 201
+    expect save_baseline(client("bo"), device, "Week 2").status() == 201
     before = stored_baselines()
     expect push(engineer(), device, [(8192, 1, "900")]).status() == 204
-    expect refusal(save(engineer(), device, "Week 2")) == "409 name_taken"
-    expect refusal(save(engineer(), device, "As imported")) == "409 name_taken"
-    expect refusal(save(engineer(), "/devices/99", "Week 3")) == "404 no_such_device"
+    expect refusal(save_baseline(engineer(), device, "Week 2")) == "409 name_taken"
+    expect refusal(save_baseline(engineer(), device, "As imported")) == "409 name_taken"
+    expect refusal(save_baseline(engineer(), "/devices/99", "Week 3")) == "404 no_such_device"
     for name in ["", "a\0", "é".repeat(101)] {
-      expect save(engineer(), device, name).status() == 400
+      expect save_baseline(engineer(), device, name).status() == 400
     }
 
     expect stored_baselines() == before
-    expect save(engineer(), device, "é".repeat(100)).status() == 201
+    expect save_baseline(engineer(), device, "é".repeat(100)).status() == 201
   })
 }
 
 test "a save that's retried under its key gets the same id" {
   with_server(() => {
     (device, ann) = (import_line_drive(), under_key(retry_key))
-    id = save(ann, device, "Week 2").int_at("id")
-    again = save(ann, device, "Week 2")
+    id = save_baseline(ann, device, "Week 2").int_at("id")
+    again = save_baseline(ann, device, "Week 2")
     expect again.status() == 201 and again.int_at("id") == id
   })
 }
 
 test "a baseline holds only read-write entries, and the database refuses to change it" {
   with_server(() => {
-    expect save(engineer(), import_drive(), "Week 2").status() == 201
+    expect save_baseline(engineer(), import_drive(), "Week 2").status() == 201
     expect test_db.rows("""
       select distinct pair ->> 0 from baseline, jsonb_array_elements(content -> 'entries') pair
       """)
@@ -744,14 +749,14 @@ fn with_older_device(scene: fn()) {
 test "a device that was imported before there were baselines starts with none" {
   with_older_device(() => {
     expect listed_baselines("/devices/1").is_empty()
-    expect save(engineer(), "/devices/1", "As imported").status() == 201
+    expect save_baseline(engineer(), "/devices/1", "As imported").status() == 201
     expect listed_baselines("/devices/1") == ["As imported by ann"]
   })
 }
 
 // Saves a baseline as Bo, and returns its path.
-fn saved(device: Str, name: Str) -> Text {
-  "{device}/baselines/{save(client("bo"), device, name).int_at("id")}"
+fn new_baseline_path(device: Str, name: Str) -> Text {
+  "{device}/baselines/{save_baseline(client("bo"), device, name).int_at("id")}"
 }
 
 fn baseline_paths(device: Str) -> List<Text> {
@@ -775,11 +780,6 @@ fn differences(baseline: Str) -> List<Text> {
   })
 }
 
-fn add_to(entry: Str, sub_index: Int, name: Str, declared: Str, value: Str) {
-  body = "\{\"sub_index\": {sub_index}, \"name\": \"{name}\", \"type\": \"{declared}\", \"value\": {value}}"
-  expect engineer().post(entry, body).status() == 204
-}
-
 // Changes the line drive in every way. Its label ends as it began.
 fn tune(device: Str) {
   (ann, ramp) = (engineer(), "{device}/entries/8192")
@@ -787,8 +787,8 @@ fn tune(device: Str) {
     == 204
   expect push(ann, device, [(8192, 3, `"Line A"`)]).status() == 204
   expect ann.delete("{ramp}/2").status() == 204
-  add_to(ramp, 4, "Limit", "int8", "-5")
-  add_to(ramp, 5, "Note", "string", `"=A1"`)
+  expect add_sub_entry(ann, ramp, "4 Limit int8 -5").status() == 204
+  expect add_sub_entry(ann, ramp, `5 Note string "=A1"`).status() == 204
 }
 
 test "a comparison has each sub-entry that differs, and names the write-only entries" {
@@ -796,7 +796,7 @@ test "a comparison has each sub-entry that differs, and names the write-only ent
     device = import_line_drive()
     expect compare(as_imported(device)).body == `{"differences":[],"not_compared":[8448]}`
 
-    week_2 = saved(device, "Week 2")
+    week_2 = new_baseline_path(device, "Week 2")
     tune(device)
     expect differences(week_2)
       == ["8192/0 changed", "8192/1 changed", "8192/2 removed", "8192/4 added", "8192/5 added"]
@@ -819,7 +819,7 @@ test "a comparison has each sub-entry that differs, and names the write-only ent
 test "the sheet of differences ends with the entries that weren't compared" {
   with_server(() => {
     device = import_line_drive()
-    week_2 = saved(device, "Week 2")
+    week_2 = new_baseline_path(device, "Week 2")
     tune(device)
     sheet = engineer().get("{week_2}/differences.csv")
     expect sheet.header("content-type") == "text/csv; charset=utf-8"
@@ -842,10 +842,10 @@ test "a restore brings back the read-write entries, and leaves all else as it is
   with_server(() => {
     (device, other) = (import_line_drive(), import_drive("Spare"))
     ramp = tool().get("{device}/entries/8192").body
-    week_2 = saved(device, "Week 2")
+    week_2 = new_baseline_path(device, "Week 2")
     tune(device)
-    trial = saved(device, "Trial")
-    add_to("{device}/entries/8448", 2, "Unlock", "boolean", "true")
+    trial = new_baseline_path(device, "Trial")
+    expect add_sub_entry(engineer(), "{device}/entries/8448", "2 Open boolean true").status() == 204
     expect push(engineer(), other, [(8192, 1, "7")]).status() == 204
     others: Sql =
       "select * from entry where (device_id = 2 or index <> 8192) order by device_id, index"
@@ -870,9 +870,9 @@ test "a restore brings back the read-write entries, and leaves all else as it is
 test "a restore brings back a sub-entry's type" {
   with_server(() => {
     (ann, device) = (engineer(), import_line_drive())
-    (week_2, speed) = (saved(device, "Week 2"), "{device}/entries/8192/1")
+    (week_2, speed) = (new_baseline_path(device, "Week 2"), "{device}/entries/8192/1")
     expect ann.delete(speed).status() == 204
-    add_to("{device}/entries/8192", 1, "Speed", "int32", "1500")
+    expect add_sub_entry(ann, "{device}/entries/8192", "1 Speed int32 1500").status() == 204
     expect compare(week_2).json_at("differences")
       == `[{"index":8192,"sub_index":1,"change":"changed","before":{"name":"Speed","type":"uint16","value":1500},"now":{"name":"Speed","type":"int32","value":1500}}]`
     expect ann.put(speed, `{"value": 100000}`).status() == 204
@@ -896,7 +896,7 @@ test "a restore that's retried under its key doesn't undo a later write" {
 test "whatever fails, a restore is saved whole or not at all" {
   set_time_limit(5m)
   with_older_device(() => {
-    zeros = saved("/devices/1", "Zeros")
+    zeros = new_baseline_path("/devices/1", "Zeros")
     expect push(engineer(), "/devices/1", [(1, 1, "7"), (2, 1, "7")]).status() == 204
     reply = simulate(() => restore(engineer(), zeros))
     stored = test_db.rows("select distinct sub_entries -> 0 -> 1 ->> 'value' from entry")
@@ -917,15 +917,9 @@ test "an entry that another program added is a difference, and stops a restore t
   })
 }
 
-// It has a speed of 7 at 1/1 and 2/1. Returns its path.
-fn import_mixer() -> Text {
-  speed: List<Str> = ["1 Speed uint8 7"]
-  import_entries("Mixer", [(1, "read_write", speed), (2, "read_write", speed)])
-}
-
 test "a restore takes no body or an empty object, and no query" {
   with_server(() => {
-    (ann, mixer) = (engineer(), import_mixer())
+    (ann, mixer) = (engineer(), import_pair("Mixer", 7))
     path = "{as_imported(mixer)}/restore"
     for good in [`{}`, ""] {
       expect push(ann, mixer, [(1, 1, "5"), (2, 1, "6")]).status() == 204
@@ -946,7 +940,7 @@ test "a restore takes no body or an empty object, and no query" {
 test "an entry that another program deleted is on the sheet of differences, and stops a restore" {
   sim.allow_panics(1)  // The restore breaks what it requires.
   with_server(() => {
-    baseline = as_imported(import_mixer())
+    baseline = as_imported(import_pair("Mixer", 7))
     run_sql(["delete from entry where index = 2"])
 
     expect differences(baseline) == ["2/0 removed", "2/1 removed"]
@@ -973,7 +967,8 @@ test "a misfit that another program stored can't get into a baseline, and a rest
         """,
     ])
 
-    expect save(engineer(), device, "Week 2").status() == 500 and stored_baselines().size == 1
+    expect save_baseline(engineer(), device, "Week 2").status() == 500
+      and stored_baselines().size == 1
     expect differences(as_imported(device)) == ["8192/1 changed"]
     expect restore(engineer(), as_imported(device)).status() == 204
     expect value_at(device, "8192/1") == "1500"
@@ -988,7 +983,7 @@ fn use_baseline(by: TestClient, baseline: Str) -> List<Reply> {
 test "a baseline is only found under its own device" {
   with_server(() => {
     (device, other) = (import_line_drive(), import_drive("Spare"))
-    id = save(engineer(), other, "Week 2").int_at("id")
+    id = save_baseline(engineer(), other, "Week 2").int_at("id")
     before = stored_entries()
     cases: List<(Text, Str)> = [
       ("{device}/baselines/{id}", "404 no_such_baseline"),
@@ -1008,7 +1003,7 @@ test "only engineers use baselines" {
   with_server(() => {
     device = import_line_drive()
     for (by, status) in [(tool(), 403), (anonymous(), 401)] {
-      expect save(by, device, "Week 2").status() == status
+      expect save_baseline(by, device, "Week 2").status() == status
       expect by.get("{device}/baselines").status() == status
       for reply in use_baseline(by, as_imported(device)) { expect reply.status() == status }
     }
@@ -1027,7 +1022,7 @@ test "a save, a comparison or a restore never has part of a batch" {
   set_time_limit(5m)
   with_older_device(() => {
     device = "/devices/1"
-    zeros = saved(device, "Zeros")
+    zeros = new_baseline_path(device, "Zeros")
     for round in 1..=6 {
       _ = tasks.map_index(5, i => {
         // The tasks start in another order in each round.
@@ -1036,7 +1031,7 @@ test "a save, a comparison or a restore never has part of a batch" {
             number = "{10 * round + i}"
             expect push(engineer(), device, [(1, 1, number), (2, 1, number)]).status() == 204
           }
-          1 => expect save(client("bo"), device, "Round {round}").status() == 201
+          1 => expect save_baseline(client("bo"), device, "Round {round}").status() == 201
           2 => expect restore(client("bo"), zeros).status() == 204
           else => {
             pairs = differing_values(zeros)
@@ -1056,7 +1051,8 @@ test "a save, a comparison or a restore never has part of a batch" {
 
 test "of two saves with one name at once, one is saved, and the other is told why not" {
   with_older_device(() => {
-    replies = tasks.map_index(2, i => save(client(["ann", "bo"][i]), "/devices/1", "Week 2"))
+    replies =
+      tasks.map_index(2, i => save_baseline(client(["ann", "bo"][i]), "/devices/1", "Week 2"))
     expect replies.map(reply => reply.status()).sorted() == [201, 409]
     expect replies.any(reply => reply.contains("name_taken")) and stored_baselines().size == 1
   })
@@ -1073,11 +1069,7 @@ fn copy_settings(by: TestClient, source: Str, spare: Str) -> Reply {
 // device's path.
 fn import_entries(name: Str, entries: [(Int, Str, List<Str>)]) -> Text {
   items = entries.map(((index, rights, sub_entries)) => {
-    rows = sub_entries.map(sub_entry => {
-      words = sub_entry.words().list()
-      "\{\"sub_index\": {words[0]}, \"name\": \"{words[1]}\", \"type\": \"{words[2]}\", \"value\": {words[3..].join(" ")}}"
-    })
-
+    rows = sub_entries.map(sub_entry => sub_entry_json(sub_entry))
     "\{\"index\": {index}, \"name\": \"Entry\", \"rights\": \"{rights}\", \"sub_entries\": [{rows.join(", ")}]}"
   })
 
@@ -1268,7 +1260,7 @@ test "a misfit that another program stored isn't copied, and a copy onto it repa
 
 // It has one number at 1/1 and 2/1. Returns its path.
 fn import_pair(name: Str, n: Int) -> Text {
-  row = "1 Step uint8 {n}"
+  row = "1 Speed uint8 {n}"
   import_entries(name, [(1, "read_write", [row]), (2, "read_write", [row])])
 }
 
@@ -1416,8 +1408,7 @@ fn Probe.send(self, source: Str, spare: Str) -> Reply {
     :copy_again => copy_settings(bo, source, spare)
     :put_back(at, pin) => {
       expect bo.delete("{spare}/entries/8448/{at}").status() == 204
-      body = "\{\"sub_index\": {at}, \"name\": \"PIN\", \"type\": \"uint16\", \"value\": {pin}}"
-      bo.post("{spare}/entries/8448", body)
+      add_sub_entry(bo, "{spare}/entries/8448", "{at} PIN uint16 {pin}")
     }
     :restore => restore(bo, as_imported(spare))
   }
@@ -1462,7 +1453,7 @@ test "a change writes no entry that it doesn't touch, and no readable value that
 
 // ## Every change
 
-// A request that works after `import_mixer` and one more import. Each number in its path is 1.
+// A request that works after two calls of `import_pair`. Each number in its path is 1.
 data GoodChange { method: Text, path: Text, body: Text }
 
 // There's one for each route that isn't a read, so the tests that use this cover any that's added.
@@ -1490,7 +1481,7 @@ fn GoodChange.send(self, by: TestClient) -> Reply { by.call(@method, @path, @bod
 // Runs `refuse` before each good change. It has to save nothing, and the change then has to work.
 fn with_each_good_change(refuse: fn(GoodChange)) {
   with_server(() => {
-    _ = (import_mixer(), import_pair("Source", 1))
+    _ = (import_pair("Mixer", 7), import_pair("Source", 1))
     for change in good_changes() {
       expect restore(engineer(), "/devices/1/baselines/1").status() == 204
       set_pair("/devices/1", 5)  // So that a restore would show.
@@ -1535,7 +1526,7 @@ test "any change with more in its body than it understands gets 400, and saves n
 
 test "a key needs 16 characters, and then works as any other does" {
   with_server(() => {
-    mixer = import_mixer()
+    mixer = import_pair("Mixer", 7)
     speed = "{mixer}/entries/1/1"
     for key in ["job-1", "k".repeat(15)] {
       expect refusal(under_key(key).put(speed, `{"value": 9}`)) == "400 odd_key"
@@ -1564,7 +1555,7 @@ test "any change under a short key gets 400, and saves nothing" {
 
 test "a read ignores a query parameter, and a question mark alone isn't one" {
   with_server(() => {
-    mixer = import_mixer()
+    mixer = import_pair("Mixer", 7)
     expect tool().get("{mixer}/entries/1?x=1").status() == 200
     expect engineer().get("{mixer}/sheet.csv?x=1").status() == 200
     expect engineer().call("DELETE", "{mixer}/entries/1/1?", " \{ }\n").status() == 204
@@ -1620,7 +1611,7 @@ fn count_ones() -> List<List<Text?>> {
 test "writes that wait for one device don't hold up another, and are all saved" {
   set_time_limit(2m)
   with_server(() => {
-    (busy, mixer) = (import_counters(100), import_mixer())
+    (busy, mixer) = (import_counters(100), import_pair("Mixer", 7))
     (replies, _) = while_first_device_is_busy(5s, () => {
       tasks.all(() => write_at_once(busy, 100), () => expect_quick_answers(mixer))
     })
@@ -1635,7 +1626,7 @@ const crowd = 20
 test "no kind of change holds up another device while it waits, however the id is written" {
   set_time_limit(2m)
   with_server(() => {
-    (_, _, other) = (import_mixer(), import_pair("Source", 1), import_pair("Other", 1))
+    (_, _, other) = (import_pair("Mixer", 7), import_pair("Source", 1), import_pair("Other", 1))
     for change in good_changes().filter(it => it.path.starts_with("/devices/1/")) {
       (replies, _) = while_first_device_is_busy(
         3s,
@@ -1660,7 +1651,7 @@ test "copies that wait for one device hold up neither their spares nor other dev
   set_time_limit(2m)
   is_busy_the_source = each(true, false)
   with_server(() => {
-    (busy, other) = (import_mixer(), import_pair("Other", 1))
+    (busy, other) = (import_pair("Mixer", 7), import_pair("Other", 1))
     partners = List.filled_by(crowd, at => import_pair("Partner {at}", 1))
     (replies, _) = while_first_device_is_busy(
       5s,
@@ -1686,7 +1677,7 @@ test "copies that wait for one device hold up neither their spares nor other dev
 test "a very long queue holds up no other device, and a write that gets 503 isn't saved" {
   set_time_limit(5m)
   with_server(() => {
-    (busy, mixer) = (import_counters(700), import_mixer())
+    (busy, mixer) = (import_counters(700), import_pair("Mixer", 7))
     (replies, _) = while_first_device_is_busy(40s, () => {
       tasks.all(() => write_at_once(busy, 700), () => expect_quick_answers(mixer))
     })
@@ -1701,7 +1692,7 @@ test "a very long queue holds up no other device, and a write that gets 503 isn'
 
 test "a change whose body is still on its way doesn't hold up its own device" {
   with_server(() => {
-    mixer = import_mixer()
+    mixer = import_pair("Mixer", 7)
     long_batch = `{"writes": []}` + " ".repeat(2_100_000)  // So it's only read after sign-in.
     (reply, _) = tasks.all(
       () => engineer().with_slow_body(5s).post("{mixer}/writes", long_batch),
@@ -1755,7 +1746,7 @@ fn send(by: TestClient, change: model.Change) -> Text {
     :add(row) => by.post("{entries}/{row.index}", row.json())
     :remove(index, sub_index) => by.delete("{entries}/{index}/{sub_index}")
     :import_other(other) => by.post("/devices", "\{\"name\": \"{other.name}\", \"entries\": []}")
-    :save(baseline) => save(by, "/devices/1", baseline.name)
+    :save(baseline) => save_baseline(by, "/devices/1", baseline.name)
     :restore(position) => restore(by, baseline_paths("/devices/1")[position])
     :copy_from(source) => copy_settings(by, "/devices/{2 + source}", "/devices/1")
   }
