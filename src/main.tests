@@ -77,9 +77,9 @@ const drive: Str = `
   `
 
 // Returns the device's path.
-fn import_drive(name: Str = "Drive") -> Text {
-  "/devices/{engineer().post("/devices", drive.replace("Drive", name)).int_at("id")}"
-}
+fn import_device(body: Str) -> Text { "/devices/{engineer().post("/devices", body).int_at("id")}" }
+
+fn import_drive(name: Str = "Drive") -> Text { import_device(drive.replace("Drive", name)) }
 
 fn stored_entries() -> List<List<Text?>> {
   test_db.rows("select * from entry order by device_id, index")
@@ -614,23 +614,6 @@ test "such a list in a constant entry is repaired with the table's triggers off"
 
 // ## Baselines
 
-const line_drive: Str = `
-  {"name": "Drive", "entries": [
-    {"index": 4096, "name": "Device type", "rights": "constant", "sub_entries": [
-      {"sub_index": 1, "name": "Profile", "type": "uint32", "value": 402}]},
-    {"index": 8192, "name": "Ramp", "rights": "read_write", "sub_entries": [
-      {"sub_index": 1, "name": "Speed", "type": "uint16", "value": 1500},
-      {"sub_index": 2, "name": "Enabled", "type": "boolean", "value": true},
-      {"sub_index": 3, "name": "Label", "type": "string", "value": "Line A"}]},
-    {"index": 8448, "name": "Access", "rights": "write_only", "sub_entries": [
-      {"sub_index": 1, "name": "PIN", "type": "uint16", "value": 4711}]}]}
-  `
-
-// Returns the device's path.
-fn import_line_drive() -> Text {
-  "/devices/{engineer().post("/devices", line_drive).int_at("id")}"
-}
-
 fn save_baseline(by: TestClient, device: Str, name: Str) -> Reply {
   by.post("{device}/baselines", json.object().put("name", name).finish())
 }
@@ -647,7 +630,7 @@ fn stored_baselines() -> List<List<Text?>> { test_db.rows("select * from baselin
 
 test "a device's baselines are listed oldest first, with who saved each and when" {
   with_server(() => {
-    (device, other) = (import_line_drive(), import_drive("Spare"))
+    (device, other) = (import_drive(), import_drive("Spare"))
     move_clock(24h)
     before = Clock.now()
     id = save_baseline(client("bo"), device, "Week 2").int_at("id")
@@ -666,7 +649,7 @@ test "a device's baselines are listed oldest first, with who saved each and when
 test "baselines are listed 100 at a time" {
   set_time_limit(2m)
   with_server(() => {
-    device = import_line_drive()
+    device = import_drive()
     for week in 1..=101 {
       expect save_baseline(engineer(), device, "Week {week}").status() == 201
     }
@@ -680,7 +663,7 @@ test "baselines are listed 100 at a time" {
 
 test "a baseline needs a device, and a good name that the device's others don't have" {
   with_server(() => {
-    device = import_line_drive()
+    device = import_drive()
     expect save_baseline(client("bo"), device, "Week 2").status() == 201
     before = stored_baselines()
     expect push(engineer(), device, [(8192, 1, "900")]).status() == 204
@@ -698,7 +681,7 @@ test "a baseline needs a device, and a good name that the device's others don't 
 
 test "a save that's retried under its key gets the same id" {
   with_server(() => {
-    (device, ann) = (import_line_drive(), under_key(retry_key))
+    (device, ann) = (import_drive(), under_key(retry_key))
     id = save_baseline(ann, device, "Week 2").int_at("id")
     again = save_baseline(ann, device, "Week 2")
     expect again.status() == 201 and again.int_at("id") == id
@@ -725,9 +708,9 @@ test "a baseline holds only read-write entries, and the database refuses to chan
 test "whatever fails, an import and its baseline are both saved or neither is" {
   set_time_limit(5m)
   with_server(() => {
-    reply = simulate(() => client("bo").post("/devices", line_drive))
+    reply = simulate(() => client("bo").post("/devices", drive))
     saved = (stored_entries().size, test_db.rows("select name, saved_by from baseline"))
-    expect saved == (3, [["As imported", "bo"]])
+    expect saved == (4, [["As imported", "bo"]])
       or (saved == (0, []) and reply.end is not :status(201))
   })
 }
@@ -780,45 +763,44 @@ fn differences(baseline: Str) -> List<Text> {
   })
 }
 
-// Changes the line drive in every way. Its label ends as it began.
+// Changes the drive in every way. Its label ends as it began.
 fn tune(device: Str) {
   (ann, ramp) = (engineer(), "{device}/entries/8192")
-  expect push(ann, device, [(8192, 1, "900"), (8448, 1, "1234"), (8192, 3, `"Line B"`)]).status()
-    == 204
-  expect push(ann, device, [(8192, 3, `"Line A"`)]).status() == 204
-  expect ann.delete("{ramp}/2").status() == 204
+  expect push(ann, device, [(8192, 1, "900"), (8192, 5, `"Line B"`)]).status() == 204
+  expect push(ann, device, [(12288, 1, `"swordfish"`), (8192, 5, `"Förderband"`)]).status() == 204
+  expect ann.delete("{ramp}/3").status() == 204
   expect add_sub_entry(ann, ramp, "4 Limit int8 -5").status() == 204
-  expect add_sub_entry(ann, ramp, `5 Note string "=A1"`).status() == 204
+  expect add_sub_entry(ann, ramp, `6 Note string "=A1"`).status() == 204
 }
 
 test "a comparison has each sub-entry that differs, and names the write-only entries" {
   with_server(() => {
-    device = import_line_drive()
-    expect compare(as_imported(device)).body == `{"differences":[],"not_compared":[8448]}`
+    device = import_drive()
+    expect compare(as_imported(device)).body == `{"differences":[],"not_compared":[12288]}`
 
     week_2 = new_baseline_path(device, "Week 2")
     tune(device)
     expect differences(week_2)
-      == ["8192/0 changed", "8192/1 changed", "8192/2 removed", "8192/4 added", "8192/5 added"]
+      == ["8192/0 changed", "8192/1 changed", "8192/3 removed", "8192/4 added", "8192/6 added"]
     reply = compare(week_2)
     expect reply.json_at("differences.0.before")
-      == `{"name":"Number of sub-entries","type":"uint8","value":3}`
-    expect reply.int_at("differences.0.now.value") == 4
+      == `{"name":"Number of sub-entries","type":"uint8","value":4}`
+    expect reply.int_at("differences.0.now.value") == 5
     expect reply.json_at("differences.1")
       == `{"index":8192,"sub_index":1,"change":"changed","before":{"name":"Speed","type":"uint16","value":1500},"now":{"name":"Speed","type":"uint16","value":900}}`
     expect reply.json_at("differences.2")
-      == `{"index":8192,"sub_index":2,"change":"removed","before":{"name":"Enabled","type":"boolean","value":true}}`
+      == `{"index":8192,"sub_index":3,"change":"removed","before":{"name":"Enabled","type":"boolean","value":true}}`
     expect reply.json_at("differences.3")
       == `{"index":8192,"sub_index":4,"change":"added","now":{"name":"Limit","type":"int8","value":-5}}`
 
-    expect push(engineer(), device, [(8448, 1, "4711")]).status() == 204
+    expect push(engineer(), device, [(12288, 1, `"open sesame"`)]).status() == 204
     expect compare(week_2).body == reply.body
   })
 }
 
 test "the sheet of differences ends with the entries that weren't compared" {
   with_server(() => {
-    device = import_line_drive()
+    device = import_drive()
     week_2 = new_baseline_path(device, "Week 2")
     tune(device)
     sheet = engineer().get("{week_2}/differences.csv")
@@ -826,12 +808,12 @@ test "the sheet of differences ends with the entries that weren't compared" {
     expect sheet.header("content-disposition").contains("device-1-baseline-2-differences.csv")
     expect csv.rows(sheet.body, ',').map(cells => cells.join(",")) == [
       "Index,Entry,Sub-index,Change,Sub-entry before,Type before,Value before,Sub-entry now,Type now,Value now",
-      "0x2000,Ramp,0,changed,Number of sub-entries,uint8,3,Number of sub-entries,uint8,4",
+      "0x2000,Ramp,0,changed,Number of sub-entries,uint8,4,Number of sub-entries,uint8,5",
       "0x2000,Ramp,1,changed,Speed,uint16,1500,Speed,uint16,900",
-      "0x2000,Ramp,2,removed,Enabled,boolean,true,,,",
+      "0x2000,Ramp,3,removed,Enabled,boolean,true,,,",
       "0x2000,Ramp,4,added,,,,Limit,int8,-5",
-      "0x2000,Ramp,5,added,,,,Note,string,'=A1",
-      "0x2100,Access,,not_compared,,,,,,",
+      "0x2000,Ramp,6,added,,,,Note,string,'=A1",
+      "0x3000,Unlock,,not_compared,,,,,,",
     ]
   })
 }
@@ -840,36 +822,38 @@ fn restore(by: TestClient, baseline: Str) -> Reply { by.post("{baseline}/restore
 
 test "a restore brings back the read-write entries, and leaves all else as it is" {
   with_server(() => {
-    (device, other) = (import_line_drive(), import_drive("Spare"))
+    (device, other) = (import_drive(), import_drive("Spare"))
     ramp = tool().get("{device}/entries/8192").body
     week_2 = new_baseline_path(device, "Week 2")
     tune(device)
     trial = new_baseline_path(device, "Trial")
-    expect add_sub_entry(engineer(), "{device}/entries/8448", "2 Open boolean true").status() == 204
+    expect add_sub_entry(engineer(), "{device}/entries/12288", "2 Open boolean true").status()
+      == 204
     expect push(engineer(), other, [(8192, 1, "7")]).status() == 204
     others: Sql =
       "select * from entry where (device_id = 2 or index <> 8192) order by device_id, index"
     before = (test_db.rows(others), stored_baselines())
 
     expect restore(engineer(), week_2).status() == 204
-    expect tool().get("{device}/entries/8192").body == ramp and value_at(device, "8192/0") == "3"
+    expect tool().get("{device}/entries/8192").body == ramp and value_at(device, "8192/0") == "4"
     expect (test_db.rows(others), stored_baselines()) == before
-    expect value_at(device, "8448/0") == "2"
-    expect test_db.rows("select sub_entries -> 0 -> 1 ->> 'value' from entry where index = 8448")
-      == [["1234"]]
+    expect value_at(device, "12288/0") == "2"
+    expect test_db.rows(
+      "select sub_entries -> 0 -> 1 ->> 'value' from entry where device_id = 1 and index = 12288"
+    ) == [["swordfish"]]
 
     expect differences(week_2).is_empty()
     expect differences(trial)
-      == ["8192/0 changed", "8192/1 changed", "8192/2 added", "8192/4 removed", "8192/5 removed"]
+      == ["8192/0 changed", "8192/1 changed", "8192/3 added", "8192/4 removed", "8192/6 removed"]
     values = ["0.before", "0.now", "1.before", "1.now"]
     expect values.map(side => compare(trial).int_at("differences.{side}.value"))
-      == [4, 3, 900, 1500]
+      == [5, 4, 900, 1500]
   })
 }
 
 test "a restore brings back a sub-entry's type" {
   with_server(() => {
-    (ann, device) = (engineer(), import_line_drive())
+    (ann, device) = (engineer(), import_drive())
     (week_2, speed) = (new_baseline_path(device, "Week 2"), "{device}/entries/8192/1")
     expect ann.delete(speed).status() == 204
     expect add_sub_entry(ann, "{device}/entries/8192", "1 Speed int32 1500").status() == 204
@@ -885,7 +869,7 @@ test "a restore brings back a sub-entry's type" {
 
 test "a restore that's retried under its key doesn't undo a later write" {
   with_server(() => {
-    (device, ann) = (import_line_drive(), under_key(retry_key))
+    (device, ann) = (import_drive(), under_key(retry_key))
     expect restore(ann, as_imported(device)).status() == 204
     expect push(client("bo"), device, [(8192, 1, "2")]).status() == 204
     expect restore(ann, as_imported(device)).status() == 204
@@ -907,7 +891,7 @@ test "whatever fails, a restore is saved whole or not at all" {
 test "an entry that another program added is a difference, and stops a restore that would leave it" {
   sim.allow_panics(1)  // It breaks what `restore` requires.
   with_server(() => {
-    device = import_line_drive()
+    device = import_drive()
     expect push(engineer(), device, [(8192, 1, "900")]).status() == 204
     store_directly(9000, 1, ["1"])
     expect differences(as_imported(device)) == ["8192/1 changed", "9000/0 added", "9000/1 added"]
@@ -959,7 +943,7 @@ test "an entry that another program deleted is on the sheet of differences, and 
 
 test "a misfit that another program stored can't get into a baseline, and a restore repairs it" {
   with_server(() => {
-    device = import_line_drive()
+    device = import_drive()
     run_sql([
       """
         update entry set sub_entries = replace(sub_entries::text, '1500', '70000')::jsonb
@@ -982,7 +966,8 @@ fn use_baseline(by: TestClient, baseline: Str) -> List<Reply> {
 
 test "a baseline is only found under its own device" {
   with_server(() => {
-    (device, other) = (import_line_drive(), import_drive("Spare"))
+    (device, other) = (import_drive(), import_drive("Spare"))
+    tune(other)  // So that its baseline would show, if it was restored to the wrong device.
     id = save_baseline(engineer(), other, "Week 2").int_at("id")
     before = stored_entries()
     cases: List<(Text, Str)> = [
@@ -1001,7 +986,7 @@ test "a baseline is only found under its own device" {
 
 test "only engineers use baselines" {
   with_server(() => {
-    device = import_line_drive()
+    device = import_drive()
     for (by, status) in [(tool(), 403), (anonymous(), 401)] {
       expect save_baseline(by, device, "Week 2").status() == status
       expect by.get("{device}/baselines").status() == status
@@ -1073,8 +1058,7 @@ fn import_entries(name: Str, entries: [(Int, Str, List<Str>)]) -> Text {
     "\{\"index\": {index}, \"name\": \"Entry\", \"rights\": \"{rights}\", \"sub_entries\": [{rows.join(", ")}]}"
   })
 
-  body = "\{\"name\": \"{name}\", \"entries\": [{items.join(", ")}]}"
-  "/devices/{engineer().post("/devices", body).int_at("id")}"
+  import_device("\{\"name\": \"{name}\", \"entries\": [{items.join(", ")}]}")
 }
 
 // Returns the old drive, which has been tuned, and its spare.
@@ -1443,7 +1427,7 @@ test "whatever is done to a spare, Postgres does the same work for one secret as
 
 test "a change writes no entry that it doesn't touch, and no readable value that's already there" {
   with_server(() => {
-    device = import_line_drive()
+    device = import_drive()
     note_work()
     expect work_of(() => push(engineer(), device, [(8192, 1, "1500")])).is_empty()
     expect work_of(() => push(engineer(), device, [(8192, 1, "9")]))
