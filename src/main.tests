@@ -9,48 +9,47 @@ import tasks
 import server/access_test { Customer }
 import server/db { Schema }
 import server/scenarios {
-  Reply, TestClient, anonymous, as_user, becomes_true, checkpoint, fill_in_path, kill, move_clock,
+  Reply, TestClient, anonymous, becomes_true, checkpoint, fill_in_path, kill, move_clock,
   served_routes, start, start_command, wait,
 }
 import server/test_db
 import server/two_worlds
 import ./model
+import ./scenes/helpers/api {
+  add_sub_entry, as_imported, baseline_paths, client, compare, copy_settings, differences, engineer,
+  listed_baselines, new_baseline_path, push, refusal, restore, retry_key, save_baseline, sheet_rows,
+  tool, under_key, value_at, values_at,
+}
+import ./scenes/helpers/devices {
+  drive, import_drive, import_entries, import_pair, pair_of, set_pair, tune, with_older_device,
+}
+import ./scenes/helpers/tables { run_sql, store_directly, stored_baselines, stored_entries }
 
-with scenarios
+with scenarios, Keys, KeyChecks = test_keys()
 
 // The test database accepts any client, so its password is empty.
-with Keys, KeyChecks = FakeKeys.with_keys([("DATABASE_URL", "".bytes)])
+pub fn test_keys() -> FakeKeys { FakeKeys.with_keys([("DATABASE_URL", "".bytes)]) }
 
 const token_settings: [Str] = [
   "ENGINEER_TOKENS=ann:[REDACTED]ann,bo:[REDACTED]bo,both:[REDACTED]both",
   "TOOL_TOKENS=rig:[REDACTED]rig,both:[REDACTED]both",
 ]
 
-fn with_server(scene: fn()) {
+pub fn with_server(scene: fn()) {
   test_db.run(main, database.Migrations.steps, settings: token_settings, scene)
 }
 
 // How many of the migrations each earlier release had.
-table Release      | migrations: Size {
+pub table Release  | migrations: Size {
   first            | 8
   before_baselines | 11
 }
 
 // The scene starts on that release's tables, with these rows in them.
-fn with_database_of(release: Release, inserts: [Sql], autostart: Bool, scene: fn()) {
+pub fn with_database_of(release: Release, inserts: [Sql], autostart: Bool, scene: fn()) {
   steps = database.Migrations.steps[..release.migrations]
   test_db.run(main, steps, autostart: autostart, settings: token_settings, inserts: inserts, scene)
 }
-
-fn client(name: Str) -> TestClient {
-  as_user(name).with_header("authorization", "Bearer [REDACTED]{name}")
-}
-
-fn engineer() -> TestClient { client("ann") }
-fn tool() -> TestClient { client("rig") }
-fn under_key(key: Str) -> TestClient { engineer().with_header("idempotency-key", key) }
-
-const retry_key: Str = "a-key-that-is-long-enough"
 
 test "engineers and tools list the devices, and strangers can't" {
   with_server(() => {
@@ -60,41 +59,6 @@ test "engineers and tools list the devices, and strangers can't" {
     expect client("mallory").get("/devices").status() == 401
   })
 }
-
-const drive: Str = `
-  {"name": "Drive", "entries": [
-    {"index": 4096, "name": "Device type", "rights": "constant", "sub_entries": [
-      {"sub_index": 1, "name": "Profile", "type": "uint32", "value": 402}]},
-    {"index": 4120, "name": "Identity", "rights": "read_only", "sub_entries": [
-      {"sub_index": 4, "name": "Serial", "type": "uint64", "value": 18446744073709551615}]},
-    {"index": 12288, "name": "Unlock", "rights": "write_only", "sub_entries": [
-      {"sub_index": 1, "name": "Password", "type": "string", "value": "open sesame"}]},
-    {"index": 8192, "name": "Ramp", "rights": "read_write", "sub_entries": [
-      {"sub_index": 5, "name": "Label", "type": "string", "value": "Förderband"},
-      {"sub_index": 1, "name": "Speed", "type": "uint16", "value": 1500},
-      {"sub_index": 2, "name": "Trim", "type": "int8", "value": -5},
-      {"sub_index": 3, "name": "Enabled", "type": "boolean", "value": true}]}]}
-  `
-
-// Returns the device's path.
-fn import_device(body: Str) -> Text { "/devices/{engineer().post("/devices", body).int_at("id")}" }
-
-fn import_drive(name: Str = "Drive") -> Text { import_device(drive.replace("Drive", name)) }
-
-fn stored_entries() -> List<List<Text?>> {
-  test_db.rows("select * from entry order by device_id, index")
-}
-
-// Runs the statements in one transaction, as another program might.
-fn run_sql(statements: [sql.Statement]) {
-  with db.Pool = db.new_pool(), db.Db = test_db.of_scene() {
-    db.transaction(tx => {
-      for statement in statements { tx.execute(statement) }
-    })
-  }
-}
-
-fn refusal(reply: Reply) -> Text { "{reply.status()} {reply.text_at("code")}" }
 
 test "an imported device is listed, and its name can't be used again" {
   with_server(() => {
@@ -180,11 +144,6 @@ fn set_up_team(name: Str) -> Customer {
   }
 }
 
-// Returns the JSON of the value at an address such as "8192/1".
-fn value_at(device: Str, address: Str) -> Text {
-  tool().get("{device}/entries/{address}").json_at("value")
-}
-
 test "a tool reads values by index and sub-index" {
   with_server(() => {
     device = import_drive()
@@ -229,18 +188,6 @@ test "a write-only value isn't shown, even to an engineer" {
       == `{"sub_index":1,"name":"Password","type":"string"}`
     expect value_at(device, "0x3000/0") == "1"
   })
-}
-
-// Each write is an index, a sub-index and the JSON of a value.
-fn push(by: TestClient, device: Str, writes: [(Int, Int, Str)]) -> Reply {
-  items = writes.map(
-    ((
-      index,
-      sub_index,
-      value,
-    )) => "\{\"index\": {index}, \"sub_index\": {sub_index}, \"value\": {value}}"
-  )
-  by.post("{device}/writes", "\{\"writes\": [{items.join(", ")}]}")
 }
 
 test "a batch is saved to its own device, and outlasts a restart" {
@@ -341,16 +288,6 @@ test "a retry under the same key doesn't undo a later write" {
     expect push(ann, device, [(8192, 1, "1")]).status() == 204
     expect value_at(device, "8192/1") == "2"
   })
-}
-
-// A sub-entry is given as its sub-index, name, type and JSON value, as in "1 Speed uint16 900".
-fn sub_entry_json(sub_entry: Str) -> Text {
-  words = sub_entry.words().list()
-  "\{\"sub_index\": {words[0]}, \"name\": \"{words[1]}\", \"type\": \"{words[2]}\", \"value\": {words[3..].join(" ")}}"
-}
-
-fn add_sub_entry(by: TestClient, entry: Str, sub_entry: Str) -> Reply {
-  by.post(entry, sub_entry_json(sub_entry))
 }
 
 test "sub-entry zero follows what's added and removed" {
@@ -538,20 +475,6 @@ test "a write-only value goes to the database alone, even if it's refused or can
   })
 }
 
-// Stores an entry as another program might. Each sub-index is the JSON that stands in its place.
-fn store_directly(index: Int, sub_zero: Int, sub_indexes: [Str]) {
-  pairs =
-    sub_indexes.map(at => `[AT, {"name": "Step", "type": "uint8", "value": 9}]`.replace("AT", at))
-  list = "[{pairs.join(", ")}]"
-  run_sql([
-    """
-      insert into entry values (1, {index}, 'Steps', 'read_write', {sub_zero}, {list}::text::jsonb)
-      on conflict (device_id, index)
-      do update set sub_zero = excluded.sub_zero, sub_entries = excluded.sub_entries
-      """,
-  ])
-}
-
 test "the database refuses a list whose length isn't its count of sub-entries" {
   with_server(() => {
     device = import_drive()
@@ -613,20 +536,6 @@ test "such a list in a constant entry is repaired with the table's triggers off"
 }
 
 // ## Baselines
-
-fn save_baseline(by: TestClient, device: Str, name: Str) -> Reply {
-  by.post("{device}/baselines", json.object().put("name", name).finish())
-}
-
-// Returns the first page, with an item such as "Week 2 by bo" for each baseline.
-fn listed_baselines(device: Str) -> List<Text> {
-  page = engineer().get("{device}/baselines")
-  List.filled_by(page.int_at("items.size"), at => {
-    "{page.text_at("items.{at}.name")} by {page.text_at("items.{at}.saved_by")}"
-  })
-}
-
-fn stored_baselines() -> List<List<Text?>> { test_db.rows("select * from baseline order by id") }
 
 test "a device's baselines are listed oldest first, with who saved each and when" {
   with_server(() => {
@@ -715,62 +624,12 @@ test "whatever fails, an import and its baseline are both saved or neither is" {
   })
 }
 
-// Runs the scene on a database from before there were baselines. Device 1 has two read-write values
-// in different entries, both 0.
-fn with_older_device(scene: fn()) {
-  inserts: [Sql] = [
-    "insert into device (name) values ('Drive')",
-    """
-      insert into entry select 1, index, 'Steps', 'read_write', 1,
-        '[[1, \{"name": "Step", "type": "uint8", "value": 0}]]'
-      from generate_series(1, 2) index
-      """,
-  ]
-  with_database_of(:before_baselines, inserts, autostart: true, scene)
-}
-
 test "a device that was imported before there were baselines starts with none" {
   with_older_device(() => {
     expect listed_baselines("/devices/1").is_empty()
     expect save_baseline(engineer(), "/devices/1", "As imported").status() == 201
     expect listed_baselines("/devices/1") == ["As imported by ann"]
   })
-}
-
-// Saves a baseline as Bo, and returns its path.
-fn new_baseline_path(device: Str, name: Str) -> Text {
-  "{device}/baselines/{save_baseline(client("bo"), device, name).int_at("id")}"
-}
-
-fn baseline_paths(device: Str) -> List<Text> {
-  page = engineer().get("{device}/baselines")
-  List.filled_by(
-    page.int_at("items.size"),
-    at => "{device}/baselines/{page.int_at("items.{at}.id")}",
-  )
-}
-
-fn as_imported(device: Str) -> Text { baseline_paths(device)[0] }
-
-fn compare(baseline: Str) -> Reply { engineer().get("{baseline}/differences") }
-
-// Returns an item such as "8192/1 changed" for each difference.
-fn differences(baseline: Str) -> List<Text> {
-  reply = compare(baseline)
-  List.filled_by(reply.int_at("differences.size"), at => {
-    item = "differences.{at}"
-    "{reply.int_at("{item}.index")}/{reply.int_at("{item}.sub_index")} {reply.text_at("{item}.change")}"
-  })
-}
-
-// Changes the drive in every way. Its label ends as it began.
-fn tune(device: Str) {
-  (ann, ramp) = (engineer(), "{device}/entries/8192")
-  expect push(ann, device, [(8192, 1, "900"), (8192, 5, `"Line B"`)]).status() == 204
-  expect push(ann, device, [(12288, 1, `"swordfish"`), (8192, 5, `"Förderband"`)]).status() == 204
-  expect ann.delete("{ramp}/3").status() == 204
-  expect add_sub_entry(ann, ramp, "4 Limit int8 -5").status() == 204
-  expect add_sub_entry(ann, ramp, `6 Note string "=A1"`).status() == 204
 }
 
 test "a comparison has each sub-entry that differs, and names the write-only entries" {
@@ -817,8 +676,6 @@ test "the sheet of differences ends with the entries that weren't compared" {
     ]
   })
 }
-
-fn restore(by: TestClient, baseline: Str) -> Reply { by.post("{baseline}/restore", "") }
 
 test "a restore brings back the read-write entries, and leaves all else as it is" {
   with_server(() => {
@@ -1045,22 +902,6 @@ test "of two saves with one name at once, one is saved, and the other is told wh
 
 // ## Copying settings
 
-// The devices are given by their paths.
-fn copy_settings(by: TestClient, source: Str, spare: Str) -> Reply {
-  by.post("{spare}/copy", "\{\"from\": {source.trim_prefix("/devices/")}}")
-}
-
-// Each entry is an index, its rights, and sub-entries such as "1 Speed uint16 900". Returns the
-// device's path.
-fn import_entries(name: Str, entries: [(Int, Str, List<Str>)]) -> Text {
-  items = entries.map(((index, rights, sub_entries)) => {
-    rows = sub_entries.map(sub_entry => sub_entry_json(sub_entry))
-    "\{\"index\": {index}, \"name\": \"Entry\", \"rights\": \"{rights}\", \"sub_entries\": [{rows.join(", ")}]}"
-  })
-
-  import_device("\{\"name\": \"{name}\", \"entries\": [{items.join(", ")}]}")
-}
-
 // Returns the old drive, which has been tuned, and its spare.
 fn old_drive_and_spare() -> (Text, Text) {
   ramp: List<Str> = ["1 Speed uint16 1500", "2 Enabled boolean true", `3 Label string "Line A"`]
@@ -1074,10 +915,6 @@ fn old_drive_and_spare() -> (Text, Text) {
   ])
   expect push(engineer(), old_drive, [(8192, 1, "900"), (8192, 3, `"Line B"`)]).status() == 204
   (old_drive, spare)
-}
-
-fn values_at(device: Str, addresses: [Str]) -> List<Text> {
-  addresses.map(address => value_at(device, address))
 }
 
 test "a copy gives the spare the source's settings, and saves no baseline" {
@@ -1240,19 +1077,6 @@ test "a misfit that another program stored isn't copied, and a copy onto it repa
     expect copy_settings(engineer(), old_drive, spare).status() == 200
     expect value_at(spare, "8192/1") == "900"
   })
-}
-
-// It has one number at 1/1 and 2/1. Returns its path.
-fn import_pair(name: Str, n: Int) -> Text {
-  row = "1 Speed uint8 {n}"
-  import_entries(name, [(1, "read_write", [row]), (2, "read_write", [row])])
-}
-
-fn pair_of(device: Str) -> List<Text> { values_at(device, ["1/1", "2/1"]) }
-
-fn set_pair(device: Str, n: Int) {
-  number = "{n}"
-  expect push(engineer(), device, [(1, 1, number), (2, 1, number)]).status() == 204
 }
 
 test "whatever fails, a copy is saved whole or not at all, and a retry gets its report" {
@@ -1737,11 +1561,6 @@ fn send(by: TestClient, change: model.Change) -> Text {
 
   if reply.status() == 200 { return "200 {reply.body}" }
   if reply.status() < 300 { "{reply.status()}" } else { refusal(reply) }
-}
-
-// Returns the rows below the headings, with a bar between the cells.
-fn sheet_rows(path: Str) -> List<Text> {
-  csv.rows(engineer().get(path).body, ',')[1..].map(cells => cells.join("|"))
 }
 
 fn compared_baselines() -> List<model.Compared> {
