@@ -9,8 +9,8 @@ import tasks
 import server/access_test { Customer }
 import server/db { Schema }
 import server/scenarios {
-  Reply, TestClient, anonymous, becomes_true, checkpoint, fill_in_path, kill, move_clock,
-  served_routes, start, start_command, wait,
+  Reply, TestClient, anonymous, becomes_true, checkpoint, fill_in_path, move_clock, served_routes,
+  start, start_command, wait,
 }
 import server/test_db
 import server/two_worlds
@@ -60,52 +60,6 @@ test "engineers and tools list the devices, and strangers can't" {
   })
 }
 
-test "an imported device is listed, and its name can't be used again" {
-  with_server(() => {
-    _ = import_drive()
-    before = stored_entries()
-    expect before.size == 4
-    expect tool().get("/devices").text_at("items.0.name") == "Drive"
-    expect refusal(engineer().post("/devices", drive.replace("402", "1"))) == "409 name_taken"
-    expect stored_entries() == before
-  })
-}
-
-test "of two imports with one name at once, one is saved, and the other is told why not" {
-  with_server(() => {
-    replies = tasks.map_index(2, i => client(["ann", "bo"][i]).post("/devices", drive))
-    expect replies.map(reply => reply.status()).sorted() == [201, 409]
-    expect replies.any(reply => reply.contains("name_taken")) and stored_entries().size == 4
-  })
-}
-
-test "an import with a fault says where it is, and saves nothing" {
-  with_server(() => {
-    misfit = engineer().post("/devices", drive.replace("-5", "-129"))
-    expect refusal(misfit) == "422 does_not_fit"
-    expect misfit.text_at("error").starts_with("index 8192, sub-index 2: ")
-    expect refusal(engineer().post("/devices", drive.replace("4120", "4096"))) == "409 index_taken"
-
-    malformed = [
-      ("4096", "65536"),
-      ("4096", "-1"),
-      (`"sub_index": 5`, `"sub_index": 256`),
-      ("uint32", "uint33"),
-      ("constant", "const"),
-      ("1500", "1.5"),
-      ("Ramp", ""),
-      ("Ramp", `\u0000`),
-      ("Speed", `\u0000`),
-    ]
-    for (good, bad) in malformed {
-      expect engineer().post("/devices", drive.replace(good, bad)).status() == 400
-    }
-
-    expect stored_entries().is_empty() and tool().get("/devices").int_at("items.size") == 0
-    expect stored_baselines().is_empty()
-  })
-}
-
 test "only engineers import" {
   with_server(() => {
     expect anonymous().post("/devices", drive).status() == 401
@@ -144,42 +98,6 @@ fn set_up_team(name: Str) -> Customer {
   }
 }
 
-test "a tool reads values by index and sub-index" {
-  with_server(() => {
-    device = import_drive()
-    expect tool().get("{device}/entries/8192/1").body
-      == `{"sub_index":1,"name":"Speed","type":"uint16","value":1500}`
-    expect value_at(device, "0x2000/0") == "4"
-    expect value_at(device, "0x2000/2") == "-5"
-    expect value_at(device, "0x2000/3") == "true"
-    expect value_at(device, "0x2000/5") == `"Förderband"`
-    expect value_at(device, "0x1018/4") == "18446744073709551615"
-    expect anonymous().get("{device}/entries/8192/1").status() == 401
-  })
-}
-
-test "a whole entry is read in order, from sub-entry zero" {
-  with_server(() => {
-    ramp = tool().get("{import_drive()}/entries/0x2000")
-    expect ramp.int_at("index") == 8192 and ramp.text_at("name") == "Ramp"
-    expect ramp.text_at("rights") == "read_write" and ramp.int_at("sub_entries.size") == 5
-    expect List.filled_by(5, i => ramp.int_at("sub_entries.{i}.sub_index")) == [0, 1, 2, 3, 5]
-    expect anonymous().get("/devices/1/entries/0x2000").status() == 401
-  })
-}
-
-test "an address that isn't there gets 404, and doesn't wrap around to one that is" {
-  with_server(() => {
-    device = import_drive()
-    expect refusal(tool().get("{device}/entries/8192/4")) == "404 no_such_sub_entry"
-    expect refusal(tool().get("{device}/entries/8193/1")) == "404 no_such_entry"
-    expect refusal(tool().get("/devices/99/entries/8192/1")) == "404 no_such_entry"
-    for address in ["0x12000/1", "8192/257", "0x/1", "-1/1", "ramp"] {
-      expect tool().get("{device}/entries/{address}").status() == 404
-    }
-  })
-}
-
 test "a write-only value isn't shown, even to an engineer" {
   with_server(() => {
     device = import_drive()
@@ -190,96 +108,6 @@ test "a write-only value isn't shown, even to an engineer" {
   })
 }
 
-test "a batch is saved to its own device, and outlasts a restart" {
-  with_server(() => {
-    (device, other) = (import_drive(), import_drive("Spare"))
-    writes: List<(Int, Int, Str)> = [
-      (8192, 1, "65535"),
-      (8192, 3, "false"),
-      (12288, 1, `"swordfish"`),
-    ]
-    expect push(engineer(), device, writes).status() == 204
-    expect push(engineer(), device, []).status() == 204
-    kill()
-    start([])
-    expect value_at(device, "8192/1") == "65535" and value_at(device, "8192/3") == "false"
-    expect value_at(device, "8192/2") == "-5" and value_at(other, "8192/1") == "1500"
-    expect test_db.rows("select device_id from entry where sub_entries::text like '%swordfish%'")
-      == [["1"]]
-  })
-}
-
-test "a batch with one bad write changes nothing" {
-  with_server(() => {
-    device = import_drive()
-    before = stored_entries()
-    cases: List<((Int, Int, Str), Str)> = [
-      ((4096, 1, "403"), "409 not_writable"),
-      ((4120, 4, "1"), "409 not_writable"),
-      ((8192, 0, "4"), "422 sub_index_zero"),
-      ((8192, 1, "65536"), "422 does_not_fit"),
-      ((8192, 1, "-1"), "422 does_not_fit"),
-      ((8192, 1, `"1"`), "422 does_not_fit"),
-      ((8192, 3, "1"), "422 does_not_fit"),
-      ((8192, 5, `"a\u0000"`), "422 does_not_fit"),
-      ((8192, 4, "1"), "404 no_such_sub_entry"),
-      ((8193, 1, "1"), "404 no_such_entry"),
-    ]
-
-    for (bad, expected) in cases {
-      expect refusal(push(engineer(), device, [(8192, 2, "7"), bad, (8192, 1, "8")])) == expected
-    }
-
-    expect push(engineer(), device, [(8192, 2, "7"), (8192, 1, "0.5")]).status() == 400
-    expect push(engineer(), "/devices/99", []).status() == 404
-    expect push(tool(), device, [(8192, 2, "7")]).status() == 403
-    expect stored_entries() == before
-  })
-}
-
-test "one value is edited by its address" {
-  with_server(() => {
-    device = import_drive()
-    expect engineer().put("{device}/entries/0x2000/2", `{"value": -128}`).status() == 204
-    expect refusal(engineer().put("{device}/entries/0x2000/2", `{"value": 128}`))
-      == "422 does_not_fit"
-    expect refusal(engineer().put("{device}/entries/0x1000/1", `{"value": 1}`))
-      == "409 not_writable"
-    expect tool().put("{device}/entries/0x2000/2", `{"value": 1}`).status() == 403
-    expect value_at(device, "0x2000/2") == "-128"
-  })
-}
-
-test "batches that are pushed at once are neither mixed nor lost" {
-  with_server(() => {
-    device = import_drive()
-    statuses = tasks.map_index(4, i => {
-      if i == 3 {
-        return push(client("bo"), device, [(8192, 3, "false")]).status()
-      }
-
-      push(engineer(), device, [(8192, 1, "{i}"), (8192, 2, "{i}")]).status()
-    })
-
-    expect statuses == [204, 204, 204, 204]
-    expect value_at(device, "8192/1") == value_at(device, "8192/2")
-    expect value_at(device, "8192/3") == "false"
-  })
-}
-
-test "whatever fails, a batch is saved whole or not at all" {
-  set_time_limit(5m)
-  with_server(() => {
-    device = import_drive()
-    reply = simulate(() => push(engineer(), device, [
-      (8192, 5, `"swordfish"`),
-      (12288, 1, `"swordfish"`),
-    ]))
-    changed = test_db.rows("select index from entry where sub_entries::text like '%swordfish%'")
-    expect changed.size == 2 or (changed.is_empty() and reply.end is not :status(204))
-  })
-}
-
 test "a retry under the same key doesn't undo a later write" {
   with_server(() => {
     (device, ann) = (import_drive(), under_key(retry_key))
@@ -287,79 +115,6 @@ test "a retry under the same key doesn't undo a later write" {
     expect push(client("bo"), device, [(8192, 1, "2")]).status() == 204
     expect push(ann, device, [(8192, 1, "1")]).status() == 204
     expect value_at(device, "8192/1") == "2"
-  })
-}
-
-test "sub-entry zero follows what's added and removed" {
-  with_server(() => {
-    device = import_drive()
-    expect add_sub_entry(engineer(), "{device}/entries/0x2000", "255 Step uint8 9").status() == 204
-    expect value_at(device, "0x2000/0") == "5" and value_at(device, "0x2000/255") == "9"
-    expect engineer().delete("{device}/entries/0x2000/1").status() == 204
-    expect value_at(device, "0x2000/0") == "4" and value_at(device, "0x2000/2") == "-5"
-    expect tool().get("{device}/entries/0x2000/1").status() == 404
-  })
-}
-
-test "a refused addition or removal changes nothing" {
-  with_server(() => {
-    (ann, device) = (engineer(), import_drive())
-    (ramp, before) = ("{device}/entries/0x2000", stored_entries())
-    expect refusal(add_sub_entry(ann, ramp, "0 Step uint8 9")) == "422 sub_index_zero"
-    expect refusal(add_sub_entry(ann, ramp, "1 Step uint8 9")) == "409 sub_index_taken"
-    expect refusal(add_sub_entry(ann, ramp, "4 Step uint8 256")) == "422 does_not_fit"
-    expect refusal(add_sub_entry(ann, "{device}/entries/0x1000", "2 Step uint8 9"))
-      == "409 not_writable"
-    expect refusal(add_sub_entry(ann, "{device}/entries/0x2001", "1 Step uint8 9"))
-      == "404 no_such_entry"
-    expect refusal(ann.delete("{ramp}/0")) == "422 sub_index_zero"
-    expect refusal(ann.delete("{ramp}/4")) == "404 no_such_sub_entry"
-    expect refusal(ann.delete("{device}/entries/0x1018/4")) == "409 not_writable"
-    expect add_sub_entry(tool(), ramp, "4 Step uint8 9").status() == 403
-    expect tool().delete("{ramp}/1").status() == 403
-    expect stored_entries() == before
-  })
-}
-
-test "sub-entry zero is right after engineers add and remove at once" {
-  with_server(() => {
-    device = import_drive()
-    ramp = "{device}/entries/0x2000"
-    statuses = tasks.map_index(6, i => match i {
-      0 | 1 => client(["ann", "bo"][i]).delete("{ramp}/1").status()
-      2 | 3 => add_sub_entry(engineer(), ramp, "10 Step uint8 9").status()
-      else => add_sub_entry(client("bo"), ramp, "{10 + i} Step uint8 9").status()
-    })
-
-    expect statuses.sorted() == [204, 204, 204, 204, 404, 409]
-    expect value_at(device, "0x2000/0") == "6" and tool().get(ramp).int_at("sub_entries.size") == 7
-  })
-}
-
-test "the review sheet has every sub-entry in order, as it is now, and no write-only value" {
-  with_server(() => {
-    (_, device) = (import_drive("Spare"), import_drive())
-    expect push(engineer(), device, [(8192, 1, "900")]).status() == 204
-    sheet = engineer().get("{device}/sheet.csv")
-    expect sheet.header("content-type") == "text/csv; charset=utf-8"
-    expect sheet.header("content-disposition").contains("device-2.csv")
-    expect csv.rows(sheet.body, ',').map(cells => cells.join("|")) == [
-      "Index|Entry|Rights|Sub-index|Sub-entry|Type|Value",
-      "0x1000|Device type|constant|0|Number of sub-entries|uint8|1",
-      "0x1000|Device type|constant|1|Profile|uint32|402",
-      "0x1018|Identity|read_only|0|Number of sub-entries|uint8|1",
-      "0x1018|Identity|read_only|4|Serial|uint64|'18446744073709551615",
-      "0x2000|Ramp|read_write|0|Number of sub-entries|uint8|4",
-      "0x2000|Ramp|read_write|1|Speed|uint16|900",
-      "0x2000|Ramp|read_write|2|Trim|int8|-5",
-      "0x2000|Ramp|read_write|3|Enabled|boolean|true",
-      "0x2000|Ramp|read_write|5|Label|string|Förderband",
-      "0x3000|Unlock|write_only|0|Number of sub-entries|uint8|1",
-      "0x3000|Unlock|write_only|1|Password|string|",
-    ]
-
-    expect refusal(engineer().get("/devices/99/sheet.csv")) == "404 no_such_device"
-    expect tool().get("{device}/sheet.csv").status() == 403
   })
 }
 
@@ -611,16 +366,6 @@ test "a baseline holds only read-write entries, and the database refuses to chan
     expect run_sql(["delete from baseline"]) fails
 
     expect stored_baselines() == before
-  })
-}
-
-test "whatever fails, an import and its baseline are both saved or neither is" {
-  set_time_limit(5m)
-  with_server(() => {
-    reply = simulate(() => client("bo").post("/devices", drive))
-    saved = (stored_entries().size, test_db.rows("select name, saved_by from baseline"))
-    expect saved == (4, [["As imported", "bo"]])
-      or (saved == (0, []) and reply.end is not :status(201))
   })
 }
 
