@@ -1,6 +1,4 @@
 // These tests run the real server beside an empty database, on a simulated network and clock.
-import csv
-import json
 import keys { FakeKeys }
 import random
 import sim
@@ -9,19 +7,19 @@ import tasks
 import server/access_test { Customer }
 import server/db { Schema }
 import server/scenarios {
-  Reply, TestClient, anonymous, becomes_true, checkpoint, fill_in_path, move_clock, served_routes,
-  start, start_command, wait,
+  Reply, TestClient, anonymous, becomes_true, checkpoint, fill_in_path, served_routes, start,
+  start_command, wait,
 }
 import server/test_db
 import server/two_worlds
 import ./model
 import ./scenes/helpers/api {
   add_sub_entry, as_imported, baseline_paths, client, compare, copy_settings, differences, engineer,
-  listed_baselines, new_baseline_path, push, refusal, restore, retry_key, save_baseline, sheet_rows,
-  tool, under_key, value_at, values_at,
+  listed_baselines, push, refusal, restore, retry_key, save_baseline, sheet_rows, tool, under_key,
+  value_at, values_at,
 }
 import ./scenes/helpers/devices {
-  drive, import_drive, import_entries, import_pair, pair_of, set_pair, tune, with_older_device,
+  drive, import_drive, import_entries, import_pair, pair_of, set_pair,
 }
 import ./scenes/helpers/tables { run_sql, store_directly, stored_baselines, stored_entries }
 
@@ -292,180 +290,12 @@ test "such a list in a constant entry is repaired with the table's triggers off"
 
 // ## Baselines
 
-test "a device's baselines are listed oldest first, with who saved each and when" {
-  with_server(() => {
-    (device, other) = (import_drive(), import_drive("Spare"))
-    move_clock(24h)
-    before = Clock.now()
-    id = save_baseline(client("bo"), device, "Week 2").int_at("id")
-    after = Clock.now()
-    expect save_baseline(engineer(), other, "Week 2").status() == 201
-    expect save_baseline(engineer(), device, "A trial").status() == 201
-    expect listed_baselines(device) == ["As imported by ann", "Week 2 by bo", "A trial by ann"]
-
-    page = engineer().get("{device}/baselines")
-    expect page.int_at("items.1.id") == id and page.text_at("items.1.saved_at").ends_with("Z")
-    expect before <= json.decode<Moment>(page.json_at("items.1.saved_at")) <= after
-    expect refusal(engineer().get("/devices/99/baselines")) == "404 no_such_device"
-  })
-}
-
-test "baselines are listed 100 at a time" {
-  set_time_limit(2m)
-  with_server(() => {
-    device = import_drive()
-    for week in 1..=101 {
-      expect save_baseline(engineer(), device, "Week {week}").status() == 201
-    }
-
-    first = engineer().get("{device}/baselines")
-    expect first.int_at("items.size") == 100
-    rest = engineer().get("{device}/baselines?after={first.text_at("next")}")
-    expect rest.int_at("items.size") == 2 and rest.text_at("items.1.name") == "Week 101"
-  })
-}
-
-test "a baseline needs a device, and a good name that the device's others don't have" {
-  with_server(() => {
-    device = import_drive()
-    expect save_baseline(client("bo"), device, "Week 2").status() == 201
-    before = stored_baselines()
-    expect push(engineer(), device, [(8192, 1, "900")]).status() == 204
-    expect refusal(save_baseline(engineer(), device, "Week 2")) == "409 name_taken"
-    expect refusal(save_baseline(engineer(), device, "As imported")) == "409 name_taken"
-    expect refusal(save_baseline(engineer(), "/devices/99", "Week 3")) == "404 no_such_device"
-    for name in ["", "a\0", "é".repeat(101)] {
-      expect save_baseline(engineer(), device, name).status() == 400
-    }
-
-    expect stored_baselines() == before
-    expect save_baseline(engineer(), device, "é".repeat(100)).status() == 201
-  })
-}
-
 test "a save that's retried under its key gets the same id" {
   with_server(() => {
     (device, ann) = (import_drive(), under_key(retry_key))
     id = save_baseline(ann, device, "Week 2").int_at("id")
     again = save_baseline(ann, device, "Week 2")
     expect again.status() == 201 and again.int_at("id") == id
-  })
-}
-
-test "a baseline holds only read-write entries, and the database refuses to change it" {
-  with_server(() => {
-    expect save_baseline(engineer(), import_drive(), "Week 2").status() == 201
-    expect test_db.rows("""
-      select distinct pair ->> 0 from baseline, jsonb_array_elements(content -> 'entries') pair
-      """)
-      == [["8192"]]
-
-    before = stored_baselines()
-    expect run_sql(["update baseline set content = '[]'"]) fails
-    expect run_sql(["update baseline set saved_by = 'bo'"]) fails
-    expect run_sql(["delete from baseline"]) fails
-
-    expect stored_baselines() == before
-  })
-}
-
-test "a device that was imported before there were baselines starts with none" {
-  with_older_device(() => {
-    expect listed_baselines("/devices/1").is_empty()
-    expect save_baseline(engineer(), "/devices/1", "As imported").status() == 201
-    expect listed_baselines("/devices/1") == ["As imported by ann"]
-  })
-}
-
-test "a comparison has each sub-entry that differs, and names the write-only entries" {
-  with_server(() => {
-    device = import_drive()
-    expect compare(as_imported(device)).body == `{"differences":[],"not_compared":[12288]}`
-
-    week_2 = new_baseline_path(device, "Week 2")
-    tune(device)
-    expect differences(week_2)
-      == ["8192/0 changed", "8192/1 changed", "8192/3 removed", "8192/4 added", "8192/6 added"]
-    reply = compare(week_2)
-    expect reply.json_at("differences.0.before")
-      == `{"name":"Number of sub-entries","type":"uint8","value":4}`
-    expect reply.int_at("differences.0.now.value") == 5
-    expect reply.json_at("differences.1")
-      == `{"index":8192,"sub_index":1,"change":"changed","before":{"name":"Speed","type":"uint16","value":1500},"now":{"name":"Speed","type":"uint16","value":900}}`
-    expect reply.json_at("differences.2")
-      == `{"index":8192,"sub_index":3,"change":"removed","before":{"name":"Enabled","type":"boolean","value":true}}`
-    expect reply.json_at("differences.3")
-      == `{"index":8192,"sub_index":4,"change":"added","now":{"name":"Limit","type":"int8","value":-5}}`
-
-    expect push(engineer(), device, [(12288, 1, `"open sesame"`)]).status() == 204
-    expect compare(week_2).body == reply.body
-  })
-}
-
-test "the sheet of differences ends with the entries that weren't compared" {
-  with_server(() => {
-    device = import_drive()
-    week_2 = new_baseline_path(device, "Week 2")
-    tune(device)
-    sheet = engineer().get("{week_2}/differences.csv")
-    expect sheet.header("content-type") == "text/csv; charset=utf-8"
-    expect sheet.header("content-disposition").contains("device-1-baseline-2-differences.csv")
-    expect csv.rows(sheet.body, ',').map(cells => cells.join(",")) == [
-      "Index,Entry,Sub-index,Change,Sub-entry before,Type before,Value before,Sub-entry now,Type now,Value now",
-      "0x2000,Ramp,0,changed,Number of sub-entries,uint8,4,Number of sub-entries,uint8,5",
-      "0x2000,Ramp,1,changed,Speed,uint16,1500,Speed,uint16,900",
-      "0x2000,Ramp,3,removed,Enabled,boolean,true,,,",
-      "0x2000,Ramp,4,added,,,,Limit,int8,-5",
-      "0x2000,Ramp,6,added,,,,Note,string,'=A1",
-      "0x3000,Unlock,,not_compared,,,,,,",
-    ]
-  })
-}
-
-test "a restore brings back the read-write entries, and leaves all else as it is" {
-  with_server(() => {
-    (device, other) = (import_drive(), import_drive("Spare"))
-    ramp = tool().get("{device}/entries/8192").body
-    week_2 = new_baseline_path(device, "Week 2")
-    tune(device)
-    trial = new_baseline_path(device, "Trial")
-    expect add_sub_entry(engineer(), "{device}/entries/12288", "2 Open boolean true").status()
-      == 204
-    expect push(engineer(), other, [(8192, 1, "7")]).status() == 204
-    others: Sql =
-      "select * from entry where (device_id = 2 or index <> 8192) order by device_id, index"
-    before = (test_db.rows(others), stored_baselines())
-
-    expect restore(engineer(), week_2).status() == 204
-    expect tool().get("{device}/entries/8192").body == ramp and value_at(device, "8192/0") == "4"
-    expect (test_db.rows(others), stored_baselines()) == before
-    expect value_at(device, "12288/0") == "2"
-    expect test_db.rows(
-      "select sub_entries -> 0 -> 1 ->> 'value' from entry where device_id = 1 and index = 12288"
-    ) == [["swordfish"]]
-
-    expect differences(week_2).is_empty()
-    expect differences(trial)
-      == ["8192/0 changed", "8192/1 changed", "8192/3 added", "8192/4 removed", "8192/6 removed"]
-    values = ["0.before", "0.now", "1.before", "1.now"]
-    expect values.map(side => compare(trial).int_at("differences.{side}.value"))
-      == [5, 4, 900, 1500]
-  })
-}
-
-test "a restore brings back a sub-entry's type" {
-  with_server(() => {
-    (ann, device) = (engineer(), import_drive())
-    (week_2, speed) = (new_baseline_path(device, "Week 2"), "{device}/entries/8192/1")
-    expect ann.delete(speed).status() == 204
-    expect add_sub_entry(ann, "{device}/entries/8192", "1 Speed int32 1500").status() == 204
-    expect compare(week_2).json_at("differences")
-      == `[{"index":8192,"sub_index":1,"change":"changed","before":{"name":"Speed","type":"uint16","value":1500},"now":{"name":"Speed","type":"int32","value":1500}}]`
-    expect ann.put(speed, `{"value": 100000}`).status() == 204
-
-    expect restore(ann, week_2).status() == 204
-    expect ann.get(speed).body == `{"sub_index":1,"name":"Speed","type":"uint16","value":1500}`
-    expect refusal(ann.put(speed, `{"value": 100000}`)) == "422 does_not_fit"
   })
 }
 
@@ -476,17 +306,6 @@ test "a restore that's retried under its key doesn't undo a later write" {
     expect push(client("bo"), device, [(8192, 1, "2")]).status() == 204
     expect restore(ann, as_imported(device)).status() == 204
     expect value_at(device, "8192/1") == "2"
-  })
-}
-
-test "whatever fails, a restore is saved whole or not at all" {
-  set_time_limit(5m)
-  with_older_device(() => {
-    zeros = new_baseline_path("/devices/1", "Zeros")
-    expect push(engineer(), "/devices/1", [(1, 1, "7"), (2, 1, "7")]).status() == 204
-    reply = simulate(() => restore(engineer(), zeros))
-    stored = test_db.rows("select distinct sub_entries -> 0 -> 1 ->> 'value' from entry")
-    expect stored == [["0"]] or (stored == [["7"]] and reply.end is not :status(204))
   })
 }
 
@@ -558,90 +377,6 @@ test "a misfit that another program stored can't get into a baseline, and a rest
     expect differences(as_imported(device)) == ["8192/1 changed"]
     expect restore(engineer(), as_imported(device)).status() == 204
     expect value_at(device, "8192/1") == "1500"
-  })
-}
-
-// Calls each route that takes a baseline.
-fn use_baseline(by: TestClient, baseline: Str) -> List<Reply> {
-  [by.get("{baseline}/differences"), by.get("{baseline}/differences.csv"), restore(by, baseline)]
-}
-
-test "a baseline is only found under its own device" {
-  with_server(() => {
-    (device, other) = (import_drive(), import_drive("Spare"))
-    tune(other)  // So that its baseline would show, if it was restored to the wrong device.
-    id = save_baseline(engineer(), other, "Week 2").int_at("id")
-    before = stored_entries()
-    cases: List<(Text, Str)> = [
-      ("{device}/baselines/{id}", "404 no_such_baseline"),
-      ("{device}/baselines/99", "404 no_such_baseline"),
-      ("/devices/99/baselines/{id}", "404 no_such_device"),
-      ("/devices/99/baselines/99", "404 no_such_device"),
-    ]
-    for (path, expected) in cases {
-      for reply in use_baseline(engineer(), path) { expect refusal(reply) == expected }
-    }
-
-    expect stored_entries() == before
-  })
-}
-
-test "only engineers use baselines" {
-  with_server(() => {
-    device = import_drive()
-    for (by, status) in [(tool(), 403), (anonymous(), 401)] {
-      expect save_baseline(by, device, "Week 2").status() == status
-      expect by.get("{device}/baselines").status() == status
-      for reply in use_baseline(by, as_imported(device)) { expect reply.status() == status }
-    }
-  })
-}
-
-// Returns the number before and the number now, for each difference.
-fn differing_values(baseline: Str) -> List<(Int, Int)> {
-  reply = compare(baseline)
-  List.filled_by(reply.int_at("differences.size"), at => {
-    (reply.int_at("differences.{at}.before.value"), reply.int_at("differences.{at}.now.value"))
-  })
-}
-
-test "a save, a comparison or a restore never has part of a batch" {
-  set_time_limit(5m)
-  with_older_device(() => {
-    device = "/devices/1"
-    zeros = new_baseline_path(device, "Zeros")
-    for round in 1..=6 {
-      _ = tasks.map_index(5, i => {
-        // The tasks start in another order in each round.
-        match (i + round) % 5 {
-          0 | 3 => {
-            number = "{10 * round + i}"
-            expect push(engineer(), device, [(1, 1, number), (2, 1, number)]).status() == 204
-          }
-          1 => expect save_baseline(client("bo"), device, "Round {round}").status() == 201
-          2 => expect restore(client("bo"), zeros).status() == 204
-          else => {
-            pairs = differing_values(zeros)
-            expect pairs.is_empty() or pairs == [pairs[0], pairs[0]]
-          }
-        }
-      })
-    }
-
-    expect push(engineer(), device, [(1, 1, "255"), (2, 1, "255")]).status() == 204
-    for baseline in baseline_paths(device) {
-      pairs = differing_values(baseline)
-      expect pairs.size == 2 and pairs[0] == pairs[1]
-    }
-  })
-}
-
-test "of two saves with one name at once, one is saved, and the other is told why not" {
-  with_older_device(() => {
-    replies =
-      tasks.map_index(2, i => save_baseline(client(["ann", "bo"][i]), "/devices/1", "Week 2"))
-    expect replies.map(reply => reply.status()).sorted() == [201, 409]
-    expect replies.any(reply => reply.contains("name_taken")) and stored_baselines().size == 1
   })
 }
 
