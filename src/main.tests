@@ -7,20 +7,19 @@ import tasks
 import server/access_test { Customer }
 import server/db { Schema }
 import server/scenarios {
-  Reply, TestClient, anonymous, becomes_true, checkpoint, fill_in_path, served_routes, start,
-  start_command, wait,
+  Reply, TestClient, anonymous, becomes_true, checkpoint, start, start_command, wait,
 }
 import server/test_db
 import server/two_worlds
 import ./model
 import ./scenes/helpers/api {
   add_sub_entry, as_imported, baseline_paths, client, compare, copy_settings, differences, engineer,
-  listed_baselines, push, refusal, restore, retry_key, save_baseline, sheet_rows, tool, under_key,
-  value_at, values_at,
+  push, refusal, restore, retry_key, save_baseline, sheet_rows, tool, under_key, value_at,
 }
 import ./scenes/helpers/devices {
-  drive, import_drive, import_entries, import_pair, pair_of, set_pair,
+  drive, import_drive, import_entries, import_pair, old_drive_and_spare, pair_of,
 }
+import ./scenes/helpers/every_change { GoodChange, good_changes, with_each_good_change }
 import ./scenes/helpers/tables { run_sql, store_directly, stored_baselines, stored_entries }
 
 with scenarios, Keys, KeyChecks = test_keys()
@@ -103,16 +102,6 @@ test "a write-only value isn't shown, even to an engineer" {
     expect engineer().get("{device}/entries/0x3000").json_at("sub_entries.1")
       == `{"sub_index":1,"name":"Password","type":"string"}`
     expect value_at(device, "0x3000/0") == "1"
-  })
-}
-
-test "a retry under the same key doesn't undo a later write" {
-  with_server(() => {
-    (device, ann) = (import_drive(), under_key(retry_key))
-    expect push(ann, device, [(8192, 1, "1")]).status() == 204
-    expect push(client("bo"), device, [(8192, 1, "2")]).status() == 204
-    expect push(ann, device, [(8192, 1, "1")]).status() == 204
-    expect value_at(device, "8192/1") == "2"
   })
 }
 
@@ -290,25 +279,6 @@ test "such a list in a constant entry is repaired with the table's triggers off"
 
 // ## Baselines
 
-test "a save that's retried under its key gets the same id" {
-  with_server(() => {
-    (device, ann) = (import_drive(), under_key(retry_key))
-    id = save_baseline(ann, device, "Week 2").int_at("id")
-    again = save_baseline(ann, device, "Week 2")
-    expect again.status() == 201 and again.int_at("id") == id
-  })
-}
-
-test "a restore that's retried under its key doesn't undo a later write" {
-  with_server(() => {
-    (device, ann) = (import_drive(), under_key(retry_key))
-    expect restore(ann, as_imported(device)).status() == 204
-    expect push(client("bo"), device, [(8192, 1, "2")]).status() == 204
-    expect restore(ann, as_imported(device)).status() == 204
-    expect value_at(device, "8192/1") == "2"
-  })
-}
-
 test "an entry that another program added is a difference, and stops a restore that would leave it" {
   sim.allow_panics(1)  // It breaks what `restore` requires.
   with_server(() => {
@@ -382,165 +352,6 @@ test "a misfit that another program stored can't get into a baseline, and a rest
 
 // ## Copying settings
 
-// Returns the old drive, which has been tuned, and its spare.
-fn old_drive_and_spare() -> (Text, Text) {
-  ramp: List<Str> = ["1 Speed uint16 1500", "2 Enabled boolean true", `3 Label string "Line A"`]
-  old_drive = import_entries("Old drive", [
-    (4120, "constant", ["1 Serial uint32 111"]),
-    (8192, "read_write", ramp),
-  ])
-  spare = import_entries("Spare", [
-    (4120, "constant", ["1 Serial uint32 222"]),
-    (8192, "read_write", ramp),
-  ])
-  expect push(engineer(), old_drive, [(8192, 1, "900"), (8192, 3, `"Line B"`)]).status() == 204
-  (old_drive, spare)
-}
-
-test "a copy gives the spare the source's settings, and saves no baseline" {
-  with_server(() => {
-    (old_drive, spare) = old_drive_and_spare()
-    before = sheet_rows("{old_drive}/sheet.csv")
-    for _ in 0..2 {
-      reply = copy_settings(engineer(), old_drive, spare)
-      expect reply.status() == 200 and reply.body == `{"copied":3,"skipped":[]}`
-    }
-
-    expect values_at(spare, ["8192/1", "8192/2", "8192/3", "4120/1"])
-      == ["900", "true", `"Line B"`, "222"]
-    expect sheet_rows("{old_drive}/sheet.csv") == before
-    expect listed_baselines(spare) == ["As imported by ann"]
-    expect differences(as_imported(spare)) == ["8192/1 changed", "8192/3 changed"]
-  })
-}
-
-// Returns an item such as "8192/2 does_not_fit" for each.
-fn skipped(reply: Reply) -> List<Text> {
-  List.filled_by(reply.int_at("skipped.size"), at => {
-    item = "skipped.{at}"
-    "{reply.int_at("{item}.index")}/{reply.int_at("{item}.sub_index")} {reply.text_at("{item}.code")}"
-  })
-}
-
-test "a setting that other firmware can't take is listed, and doesn't stop the others" {
-  with_server(() => {
-    source = import_entries("Source", [
-      (
-        8192,
-        "read_write",
-        ["1 Speed uint16 900", "2 A uint16 300", "3 B boolean true", "4 C uint8 5"],
-      ),
-      (8193, "read_write", ["1 A uint8 7"]),
-      (8194, "read_write", ["1 A uint8 8", "2 B uint8 9"]),
-      (8195, "read_only", ["1 A uint8 6"]),
-    ])
-    spare = import_entries("Spare", [
-      (
-        8192,
-        "read_write",
-        ["1 Top-speed int32 0", "2 A uint8 0", "3 B uint8 0", "5 C uint8 1", "6 D uint8 2"],
-      ),
-      (8193, "read_only", ["1 A uint8 0"]),
-      (8195, "read_write", ["1 A uint8 0"]),
-    ])
-    var expected = sheet_rows("{spare}/sheet.csv")
-    expected[1] = "0x2000|Entry|read_write|1|Top-speed|int32|900"
-
-    reply = copy_settings(engineer(), source, spare)
-    expect reply.int_at("copied") == 1 and sheet_rows("{spare}/sheet.csv") == expected
-    expect reply.json_at("skipped.0") == `{"index":8192,"sub_index":2,"code":"does_not_fit"}`
-    expect skipped(reply) == [
-      "8192/2 does_not_fit",
-      "8192/3 does_not_fit",
-      "8192/4 no_such_sub_entry",
-      "8193/1 not_writable",
-      "8194/1 no_such_entry",
-      "8194/2 no_such_entry",
-    ]
-  })
-}
-
-test "a value is copied exactly, and is never converted to fit" {
-  with_server(() => {
-    source = import_entries("Source", [
-      (
-        1,
-        "read_write",
-        [
-          "1 A uint64 18446744073709551615",
-          "2 B uint64 18446744073709551615",
-          "3 C int8 -1",
-          `4 D string "7"`,
-        ],
-      ),
-    ])
-    spare = import_entries("Spare", [
-      (1, "read_write", ["1 A uint64 0", "2 B int64 0", "3 C uint64 0", "4 D uint8 0"]),
-    ])
-    reply = copy_settings(engineer(), source, spare)
-    expect reply.int_at("copied") == 1
-    expect skipped(reply) == ["1/2 does_not_fit", "1/3 does_not_fit", "1/4 does_not_fit"]
-    expect values_at(spare, ["1/1", "1/2", "1/3", "1/4"]) == ["18446744073709551615", "0", "0", "0"]
-    expect copy_settings(engineer(), import_entries("Empty", []), spare).body
-      == `{"copied":0,"skipped":[]}`
-  })
-}
-
-test "a copy needs an engineer, and two devices that exist and differ" {
-  with_server(() => {
-    (old_drive, spare) = old_drive_and_spare()
-    (ann, unknown, before) = (engineer(), "/devices/99", stored_entries())
-    expect refusal(copy_settings(ann, unknown, spare)) == "404 no_such_device"
-    expect refusal(copy_settings(ann, old_drive, unknown)) == "404 no_such_device"
-    expect refusal(copy_settings(ann, unknown, unknown)) == "404 no_such_device"
-    expect refusal(copy_settings(ann, spare, spare)) == "422 same_device"
-    for body in [`{}`, `{"from": "Old drive"}`] {
-      expect ann.post("{spare}/copy", body).status() == 400
-    }
-
-    expect copy_settings(tool(), old_drive, spare).status() == 403
-    expect copy_settings(anonymous(), old_drive, spare).status() == 401
-    expect stored_entries() == before
-  })
-}
-
-test "a copy that's retried under its key gets the first reply, and doesn't undo a later write" {
-  with_server(() => {
-    (old_drive, spare) = old_drive_and_spare()
-    ann = under_key(retry_key)
-    expect copy_settings(ann, old_drive, spare).status() == 200
-    expect push(engineer(), spare, [(8192, 1, "5")]).status() == 204
-    expect engineer().delete("{old_drive}/entries/8192/3").status() == 204
-    again = copy_settings(ann, old_drive, spare)
-    expect again.body == `{"copied":3,"skipped":[]}` and again.header("x-already-done") == "1"
-    expect value_at(spare, "8192/1") == "5"
-
-    expect copy_settings(under_key("{retry_key}-2"), old_drive, spare).body
-      == `{"copied":2,"skipped":[]}`
-    expect values_at(spare, ["8192/1", "8192/3", "8192/0"]) == ["900", `"Line B"`, "3"]
-  })
-}
-
-test "a write-only setting reaches the spare's write-only entry, and nowhere that shows it" {
-  with_server(() => {
-    source = import_entries("Source", [
-      (1, "write_only", [`1 Password string "sesame"`]),
-      (2, "write_only", [`1 Password string "sesame"`]),
-      (3, "read_write", [`1 Label string "Line B"`]),
-    ])
-    spare = import_entries("Spare", [
-      (1, "write_only", [`1 Password string ""`]),
-      (2, "read_write", [`1 Label string ""`]),
-      (3, "write_only", [`1 Password string ""`]),
-    ])
-    reply = copy_settings(engineer(), source, spare)
-    expect reply.int_at("copied") == 2 and skipped(reply) == ["2/1 write_only"]
-    expect test_db.rows(
-      "select sub_entries -> 0 -> 1 ->> 'value' from entry where device_id = 2 order by index"
-    ) == [["sesame"], [""], ["Line B"]]
-  })
-}
-
 test "a misfit that another program stored isn't copied, and a copy onto it repairs it" {
   with_server(() => {
     (old_drive, spare) = old_drive_and_spare()
@@ -556,53 +367,6 @@ test "a misfit that another program stored isn't copied, and a copy onto it repa
     expect stored_entries() == before
     expect copy_settings(engineer(), old_drive, spare).status() == 200
     expect value_at(spare, "8192/1") == "900"
-  })
-}
-
-test "whatever fails, a copy is saved whole or not at all, and a retry gets its report" {
-  set_time_limit(5m)
-  with_server(() => {
-    (source, spare) = (import_pair("Source", 7), import_pair("Spare", 0))
-    ann = under_key(retry_key)
-    reply = simulate(() => copy_settings(ann, source, spare))
-    stored = test_db.rows(
-      "select distinct sub_entries -> 0 -> 1 ->> 'value' from entry where device_id = 2"
-    )
-    expect stored == [["7"]] or (stored == [["0"]] and reply.end is not :status(200))
-    expect becomes_true(1m, () => copy_settings(ann, source, spare).end is :status(200))
-    expect copy_settings(ann, source, spare).body == `{"copied":2,"skipped":[]}`
-    expect pair_of(spare) == ["7", "7"]
-  })
-}
-
-test "a copy never has part of a batch" {
-  set_time_limit(5m)
-  with_server(() => {
-    (source, spare) = (import_pair("Source", 0), import_pair("Spare", 0))
-    for round in 1..=6 {
-      // The tasks start in another order in each round.
-      _ = tasks.map_index(3, i => {
-        if (i + round) % 3 == 0 {
-          expect copy_settings(client("bo"), source, spare).int_at("copied") == 2
-        } else {
-          set_pair(source, 10 * round + i)
-        }
-      })
-
-      pair = pair_of(spare)
-      expect pair[0] == pair[1]
-    }
-  })
-}
-
-test "copies in opposite directions take turns, and don't swap the values" {
-  with_server(() => {
-    devices = [import_pair("First", 1), import_pair("Second", 2)]
-    statuses = tasks.map_index(2, i => {
-      copy_settings(client(["ann", "bo"][i]), devices[i], devices[1 - i]).status()
-    })
-
-    expect statuses == [200, 200] and pair_of(devices[0]) == pair_of(devices[1])
   })
 }
 
@@ -741,46 +505,6 @@ test "a change writes no entry that it doesn't touch, and no readable value that
 
 // ## Every change
 
-// A request that works after two calls of `import_pair`. Each number in its path is 1.
-data GoodChange { method: Text, path: Text, body: Text }
-
-// There's one for each route that isn't a read, so the tests that use this cover any that's added.
-fn good_changes() -> List<GoodChange> {
-  served_routes().filter(((method, _)) => method != "GET").map(((method, pattern)) => {
-    body: Str = match "{method} {pattern}" {
-      "POST /devices" => `{"name": "Pump", "entries": []}`
-      "PUT /devices/:id/entries/:index/:sub_index" => `{"value": 9}`
-      "POST /devices/:id/writes" => `{"writes": [{"index": 1, "sub_index": 1, "value": 9}]}`
-      "POST /devices/:id/entries/:index" =>
-        `{"sub_index": 2, "name": "Step", "type": "uint8", "value": 9}`
-      "DELETE /devices/:id/entries/:index/:sub_index" => "\{}"
-      "POST /devices/:id/baselines" => `{"name": "Week 2"}`
-      "POST /devices/:id/baselines/:baseline/restore" => "\{}"
-      "POST /devices/:id/copy" => `{"from": 2}`
-      else => panic("add a body for {method} {pattern}")
-    }
-
-    GoodChange { method, path: fill_in_path(pattern, ["1"])[0], body }
-  })
-}
-
-fn GoodChange.send(self, by: TestClient) -> Reply { by.call(@method, @path, @body) }
-
-// Runs `refuse` before each good change. It has to save nothing, and the change then has to work.
-fn with_each_good_change(refuse: fn(GoodChange)) {
-  with_server(() => {
-    _ = (import_pair("Mixer", 7), import_pair("Source", 1))
-    for change in good_changes() {
-      expect restore(engineer(), "/devices/1/baselines/1").status() == 204
-      set_pair("/devices/1", 5)  // So that a restore would show.
-      before = (stored_entries(), stored_baselines(), test_db.rows("select * from device"))
-      refuse(change)
-      expect (stored_entries(), stored_baselines(), test_db.rows("select * from device")) == before
-      expect change.send(engineer()).status() < 300
-    }
-  })
-}
-
 // It's refused after its caller is, and before its device is looked for.
 fn expect_bad_request(change: GoodChange) {
   expect change.send(engineer()).status() == 400
@@ -809,35 +533,6 @@ test "any change with more in its body than it understands gets 400, and saves n
 
     bodies: List<Text> = [with_a_field, change.body + `{}`, `{oops`, `[]`, `null`, `""`, " "]
     for body in bodies { expect_bad_request(GoodChange { ..change, body }) }
-  })
-}
-
-test "a key needs 16 characters, and then works as any other does" {
-  with_server(() => {
-    mixer = import_pair("Mixer", 7)
-    speed = "{mixer}/entries/1/1"
-    for key in ["job-1", "k".repeat(15)] {
-      expect refusal(under_key(key).put(speed, `{"value": 9}`)) == "400 odd_key"
-    }
-
-    expect value_at(mixer, "1/1") == "7"
-    ann = under_key("k".repeat(16))
-    expect ann.put(speed, `{"value": 9}`).status() == 204 and value_at(mixer, "1/1") == "9"
-    expect engineer().put(speed, `{"value": 7}`).status() == 204
-    expect ann.put(speed, `{"value": 9}`).status() == 204 and value_at(mixer, "1/1") == "7"
-    expect ann.put(speed, `{"value": 8}`).status() == 409
-  })
-}
-
-test "any change under a short key gets 400, and saves nothing" {
-  set_time_limit(2m)
-
-  // A space is sent as an empty key.
-  keys = List.filled_by(15, at => "k".repeat(1 + at)) + [" ", "job-1", "é".repeat(15)]
-  with_each_good_change(change => {
-    for key in keys { expect refusal(change.send(under_key(key))) == "400 odd_key" }
-    expect change.send(tool().with_header("idempotency-key", "job-1")).status() == 403
-    expect under_key("job-1").get("/devices").status() == 200
   })
 }
 

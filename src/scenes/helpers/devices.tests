@@ -46,6 +46,23 @@ pub fn tune(device: Str) {
   expect add_sub_entry(ann, ramp, `6 Note string "=A1"`).status() == 204
 }
 
+// ## A device and its spare
+
+// Returns the old drive, which has been tuned, and its spare.
+pub fn old_drive_and_spare() -> (Text, Text) {
+  ramp: List<Str> = ["1 Speed uint16 1500", "2 Enabled boolean true", `3 Label string "Line A"`]
+  old_drive = import_entries("Old drive", [
+    (4120, "constant", ["1 Serial uint32 111"]),
+    (8192, "read_write", ramp),
+  ])
+  spare = import_entries("Spare", [
+    (4120, "constant", ["1 Serial uint32 222"]),
+    (8192, "read_write", ramp),
+  ])
+  expect push(engineer(), old_drive, [(8192, 1, "900"), (8192, 3, `"Line B"`)]).status() == 204
+  (old_drive, spare)
+}
+
 // ## A pair, which shows whether a change was saved in part
 
 // It has one number at 1/1 and 2/1.
