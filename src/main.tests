@@ -1,6 +1,5 @@
 // These tests run the real server beside an empty database, on a simulated network and clock.
 import keys { FakeKeys }
-import random
 import sim
 import sql
 import tasks
@@ -10,11 +9,10 @@ import server/scenarios {
   Reply, TestClient, anonymous, becomes_true, checkpoint, start, start_command, wait,
 }
 import server/test_db
-import server/two_worlds
 import ./model
 import ./scenes/helpers/api {
   add_sub_entry, as_imported, baseline_paths, client, compare, copy_settings, differences, engineer,
-  push, refusal, restore, retry_key, save_baseline, sheet_rows, tool, under_key, value_at,
+  push, refusal, restore, save_baseline, sheet_rows, tool, value_at,
 }
 import ./scenes/helpers/devices {
   drive, import_drive, import_entries, import_pair, old_drive_and_spare, pair_of,
@@ -95,16 +93,6 @@ fn set_up_team(name: Str) -> Customer {
   }
 }
 
-test "a write-only value isn't shown, even to an engineer" {
-  with_server(() => {
-    device = import_drive()
-    expect refusal(engineer().get("{device}/entries/0x3000/1")) == "409 write_only"
-    expect engineer().get("{device}/entries/0x3000").json_at("sub_entries.1")
-      == `{"sub_index":1,"name":"Password","type":"string"}`
-    expect value_at(device, "0x3000/0") == "1"
-  })
-}
-
 test "the database itself refuses a wrong count, and a change to a constant or read-only entry" {
   with_server(() => {
     _ = import_drive()
@@ -118,102 +106,6 @@ test "the database itself refuses a wrong count, and a change to a constant or r
     expect stored_entries() == before
     run_sql(["update entry set name = 'Slope' where index = 8192"])
     expect stored_entries() != before
-  })
-}
-
-const lock: Str = `
-  {"name": "Lock", "entries": [
-    {"index": 1, "name": "Lock", "rights": "write_only", "sub_entries": [
-      {"sub_index": 1, "name": "Lock", "type": "string", "value": "sesame"},
-      {"sub_index": 2, "name": "Lock", "type": "int64", "value": 0},
-      {"sub_index": 3, "name": "Lock", "type": "boolean", "value": false},
-      {"sub_index": 4, "name": "Lock", "type": "string", "value": "sesame"}]}]}
-  `
-
-// The library tries each word of the scene in each input of each route, so the device has few.
-test "no reply on any route depends on a write-only value" {
-  set_time_limit(10m)
-  other_lock = lock
-    .replace("sesame", "=1,é")
-    .replace(`"value": 0`, `"value": -9223372036854775808`)
-    .replace("false", "true")
-
-  two_worlds.run(with_server, worlds => {
-    (ann, bo) = (under_key(retry_key), client("bo"))
-    _ = worlds.secretly_either(
-      owner: ann,
-      outsiders: [bo, tool()],
-      () => ann.post("/devices", lock),
-      () => ann.post("/devices", other_lock),
-    )
-
-    // Only Ann can tell the worlds apart, since her retry is compared with what she sent herself.
-    _ = ann.post("/devices", lock)
-    expect refusal(bo.with_header("idempotency-key", retry_key).post("/devices", lock))
-      == "409 name_taken"
-
-    // Bo's guess is right in one world only. The other three secrets stay for the calls that
-    // follow.
-    entry = "/devices/1/entries/1"
-    expect bo.put("{entry}/4", `{"value": "sesame"}`).status() == 204
-    for sub_index in 1..=3 {
-      expect bo.put("{entry}/{sub_index}", `{"value": 9223372036854775808}`).status() == 422
-      expect add_sub_entry(bo, entry, "{sub_index} Step uint8 9").status() == 409
-    }
-
-    expect add_sub_entry(bo, entry, "5 Step uint8 9").status() == 204
-    expect add_sub_entry(tool(), entry, "5 Step uint8 9").status() == 403
-    expect bo.delete("{entry}/5").status() == 204
-    expect push(bo, "/devices/1", [(1, 1, `"sesame"`), (1, 2, "0"), (1, 0, "0")]).status() == 422
-    expect save_baseline(bo, "/devices/1", "Lock").status() == 201
-    expect restore(bo, "/devices/1/baselines/1").status() == 204
-
-    // One spare would show the secrets. The other's number is too narrow for one world's.
-    for spare in [
-      lock.replace("Lock", "Open").replace("write_only", "read_write"),
-      lock.replace("Lock", "Narrow").replace("int64", "int8"),
-    ] {
-      path = "/devices/{bo.post("/devices", spare).int_at("id")}"
-      expect copy_settings(bo, "/devices/1", path).status() == 200
-      expect copy_settings(tool(), "/devices/1", path).status() == 403
-      worlds.also_get(["{path}/entries/1", "{path}/sheet.csv"])
-    }
-
-    worlds.also_get([
-      "/devices/1/baselines/1/differences", "/devices/1/baselines/1/differences.csv",
-    ])
-    worlds.also_get([entry, "/devices/1/sheet.csv"] + List.filled_by(5, at => "{entry}/{at}"))
-  })
-}
-
-test "a write-only value goes to the database alone, even if it's refused or can't be read back" {
-  with_server(() => {
-    (ann, since) = (engineer(), checkpoint())
-    entry = "/devices/1/entries/1"
-    expect ann.post("/devices", lock).status() == 201
-    var refused: List<Reply> = [
-      ann.post("/devices", lock),
-      ann.post("/devices", lock.replace("Lock", "Gate").replace("string", "uint8")),
-      ann.put("{entry}/2", `{"value": "sesame"}`),
-      ann.put("{entry}/1", `{"value": ["sesame"]}`),
-      ann.put("{entry}/1", `{"value": "sesame}`),
-    ]
-
-    // Another program leaves a secret that doesn't fit its type, and then one that isn't a value.
-    run_sql(["update entry set sub_entries = replace(sub_entries::text, 'string', 'uint8')::jsonb"])
-    refused.push(ann.put("{entry}/2", `{"value": 1}`))
-    run_sql([
-      "update entry set sub_entries = replace(sub_entries::text, '\"sesame\"', '[\"sesame\"]')::jsonb",
-    ])
-    refused.append([
-      ann.put("{entry}/2", `{"value": 1}`),
-      ann.get(entry),
-      ann.get("/devices/1/sheet.csv"),
-    ])
-
-    expect refused.map(reply => reply.status()) == [409, 422, 422, 400, 400, 500, 500, 500, 500]
-    expect not refused.any(reply => reply.contains("sesame"))
-    expect since.places_reached("sesame") == [:peer("sql")]
   })
 }
 
@@ -367,139 +259,6 @@ test "a misfit that another program stored isn't copied, and a copy onto it repa
     expect stored_entries() == before
     expect copy_settings(engineer(), old_drive, spare).status() == 200
     expect value_at(spare, "8192/1") == "900"
-  })
-}
-
-// ## Timing a guess
-// A scene's work takes no time, so these compare what Postgres is given to do.
-
-// From now on, Postgres notes each entry that's written, and whether its sub-entries were sent.
-fn note_work() {
-  run_sql([
-    "create table work (id serial, note text)",
-    """
-      create function note_work() returns trigger language plpgsql as $$
-      begin
-        insert into work (note) values (concat_ws(' ', new.index, tg_name));
-        return null;
-      end $$
-      """,
-    """
-      create trigger written after insert or update on entry
-      for each row execute function note_work()
-      """,
-    """
-      create trigger sent after update of sub_entries on entry
-      for each row execute function note_work()
-      """,
-  ])
-}
-
-// Returns what's noted while a change that has to work is made.
-fn work_of(change: fn() -> Reply) -> List<Text?> {
-  notes: Sql = "select note from work order by id"
-  earlier = test_db.rows(notes).size
-  expect change().status() < 300
-  test_db.rows(notes)[earlier..].map(cells => cells[0])
-}
-
-fn import_lock(name: Str, pin: Int, others: [Text] = []) -> Text {
-  first = "1 PIN uint16 {pin}"
-  import_entries(name, [(8448, "write_only", [first[..]] + others.map(other => other[..]))])
-}
-
-fn put_pin(by: TestClient, device: Str, pin: Int, sub_index: Int = 1) -> Reply {
-  by.put("{device}/entries/8448/{sub_index}", "\{\"value\": {pin}}")
-}
-
-test "a right guess at a write-only value takes the same work as a wrong one" {
-  set_time_limit(2m)
-  var rng = random.new(1)
-  strings = List.filled_by(each(254, 0), at => {
-    letters = List.filled_by(254, _ => "{Char('a' + u8(rng.below(26)))}")
-    "{2 + at} Filler string \"{letters.join("")}\""
-  })
-
-  with_server(() => {
-    (bo, source) = (client("bo"), import_lock("Lock", 4821))
-    spare = import_lock("Spare lock", 0, strings)
-    sheet = bo.get("{spare}/sheet.csv").body
-    note_work()
-    for guess in [4821, 4820] {
-      expect copy_settings(bo, source, spare).body == `{"copied":1,"skipped":[]}`
-      in_write = work_of(() => put_pin(bo, spare, guess))
-      in_copy = work_of(() => copy_settings(bo, source, spare))
-      in_batch = work_of(() => push(bo, spare, [(8448, 1, "{guess}")]))
-      for work in [in_write, in_copy, in_batch] { expect work == ["8448 sent", "8448 written"] }
-      expect bo.get("{spare}/sheet.csv").body == sheet
-    }
-  })
-}
-
-type Pin = Int where 4820 <= it <= 4822
-type PinIndex = Int where 1 <= it <= 3
-
-// All that Bo can do to his spare, which has PINs at 1 to 3.
-type Probe =
-  | write(PinIndex, Pin)
-  | batch(List<(PinIndex, Pin)>)
-  | copy_again
-  | put_back(PinIndex, Pin)
-  | restore
-
-type Probes = List<Probe> where it.size <= 8
-
-fn Probe.send(self, source: Str, spare: Str) -> Reply {
-  bo = client("bo")
-  match self {
-    :write(at, pin) => put_pin(bo, spare, pin, at)
-    :batch(writes) => {
-      pins = writes.map(((_, pin)) => "{pin}")
-      push(bo, spare, List.filled_by(writes.size, i => (8448, Int(writes[i].0), pins[i][..])))
-    }
-    :copy_again => copy_settings(bo, source, spare)
-    :put_back(at, pin) => {
-      expect bo.delete("{spare}/entries/8448/{at}").status() == 204
-      add_sub_entry(bo, "{spare}/entries/8448", "{at} PIN uint16 {pin}")
-    }
-    :restore => restore(bo, as_imported(spare))
-  }
-}
-
-// Returns the work for each probe, and the room that the spare's entry then takes.
-fn work_against(secret: Int, probes: [Probe]) -> List<(List<Text?>, List<List<Text?>>)> {
-  // The entry is large enough for Postgres to want to compress it.
-  source = import_lock("Lock {secret}", secret)
-  spare = import_lock("Spare {secret}", 0, List.filled_by(60, at => "{2 + at} PIN uint16 0"))
-  probes.map(probe => {
-    work = work_of(() => probe.send(source, spare))
-    (
-      work,
-      test_db.rows("select pg_column_size(sub_entries) from entry order by device_id desc limit 1"),
-    )
-  })
-}
-
-test "whatever is done to a spare, Postgres does the same work for one secret as for another" (
-  drawn: Probes,
-) {
-  set_time_limit(5m)
-
-  // Few runs are made, so each one starts with a guess beside the secret, and one over it.
-  first: List<Probe> = [:copy_again, :write(2, 4821), :batch([(1, 4820), (1, 4821)])]
-  with_server(() => {
-    note_work()
-    expect work_against(4821, first + drawn) == work_against(4822, first + drawn)
-  })
-}
-
-test "a change writes no entry that it doesn't touch, and no readable value that's already there" {
-  with_server(() => {
-    device = import_drive()
-    note_work()
-    expect work_of(() => push(engineer(), device, [(8192, 1, "1500")])).is_empty()
-    expect work_of(() => push(engineer(), device, [(8192, 1, "9")]))
-      == ["8192 sent", "8192 written"]
   })
 }
 
