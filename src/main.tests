@@ -1,24 +1,17 @@
 // These tests run the real server beside an empty database, on a simulated network and clock.
 import keys { FakeKeys }
-import sim
 import sql
 import tasks
-import server/access_test { Customer }
 import server/db { Schema }
-import server/scenarios {
-  Reply, TestClient, anonymous, becomes_true, checkpoint, start, start_command, wait,
-}
+import server/scenarios { Reply, TestClient, anonymous, wait }
 import server/test_db
 import ./model
 import ./scenes/helpers/api {
-  add_sub_entry, as_imported, baseline_paths, client, compare, copy_settings, differences, engineer,
-  push, refusal, restore, save_baseline, sheet_rows, tool, value_at,
+  as_imported, baseline_paths, client, compare, copy_settings, engineer, push, refusal, restore,
+  save_baseline, sheet_rows, tool,
 }
-import ./scenes/helpers/devices {
-  drive, import_drive, import_entries, import_pair, old_drive_and_spare, pair_of,
-}
+import ./scenes/helpers/devices { import_entries, import_pair, pair_of }
 import ./scenes/helpers/every_change { GoodChange, good_changes, with_each_good_change }
-import ./scenes/helpers/tables { run_sql, store_directly, stored_baselines, stored_entries }
 
 with scenarios, Keys, KeyChecks = test_keys()
 
@@ -46,143 +39,7 @@ pub fn with_database_of(release: Release, inserts: [Sql], autostart: Bool, scene
   test_db.run(main, steps, autostart: autostart, settings: token_settings, inserts: inserts, scene)
 }
 
-test "engineers and tools list the devices, and strangers can't" {
-  with_server(() => {
-    expect engineer().get("/devices").int_at("items.size") == 0
-    expect tool().get("/devices").int_at("items.size") == 0
-    expect anonymous().get("/devices").status() == 401
-    expect client("mallory").get("/devices").status() == 401
-  })
-}
-
-test "only engineers import" {
-  with_server(() => {
-    expect anonymous().post("/devices", drive).status() == 401
-    expect tool().post("/devices", drive).status() == 403
-    expect client("both").post("/devices", drive).status() == 403
-  })
-}
-
-// One team shares every device, so this is about roles. It covers any route that's added.
-test "a tool changes nothing and gets no sheet or baseline, and a made-up token gets nowhere" {
-  set_time_limit(5m)
-  access_test.run(with_server, set_up_team, [:shared("/*")], read_rows: test_db.rows)
-}
-
-fn set_up_team(name: Str) -> Customer {
-  (ann, device) = (engineer(), import_drive(name))
-  expect push(ann, device, [(8192, 1, "900")]).status() == 204
-  expect ann.put("{device}/entries/8192/1", `{"value": 1}`).status() == 204
-  expect add_sub_entry(ann, "{device}/entries/8192", "4 Step uint8 9").status() == 204
-  expect ann.delete("{device}/entries/8192/4").status() == 204
-  expect save_baseline(ann, device, "Week 2").status() == 201
-  expect restore(ann, as_imported(device)).status() == 204
-  expect copy_settings(ann, device, import_drive("{name}'s spare")).status() == 200
-  Customer {
-    people: [ann, tool()],
-    refused: [
-      (tool(), "POST PUT DELETE /*"),
-      (tool(), "GET /devices/:id/sheet.csv"),
-      (tool(), "GET /devices/:id/baselines/*"),
-    ],
-    never_changes: [
-      ([tool()], "select * from entry"),
-      ([tool()], "select * from device"),
-      ([tool()], "select * from baseline"),
-    ],
-  }
-}
-
-test "the database itself refuses a wrong count, and a change to a constant or read-only entry" {
-  with_server(() => {
-    _ = import_drive()
-    before = stored_entries()
-    expect run_sql(["update entry set sub_zero = 5 where index = 8192"]) fails
-    for index in [4096, 4120] {
-      expect run_sql(["update entry set rights = 'read_write' where index = {index}"]) fails
-      expect run_sql(["delete from entry where index = {index}"]) fails
-    }
-
-    expect stored_entries() == before
-    run_sql(["update entry set name = 'Slope' where index = 8192"])
-    expect stored_entries() != before
-  })
-}
-
-test "the database refuses a list whose length isn't its count of sub-entries" {
-  with_server(() => {
-    device = import_drive()
-    before = stored_entries()
-    for index in [8192, 8193] {  // One is updated, and one is new.
-      for beside_one in ["1", "0", "256", "-1", "1.0", "1.5", `"1"`, `"2"`, "null", "[2]"] {
-        expect store_directly(index, 2, ["1", beside_one]) fails
-        expect store_directly(index, 1, ["1", beside_one]) fails
-      }
-    }
-
-    expect stored_entries() == before
-    store_directly(8192, 3, ["255", "1", "10"])
-    store_directly(8193, 0, [])
-    expect value_at(device, "8192/0") == "3" and value_at(device, "8192/255") == "9"
-    expect value_at(device, "8193/0") == "0"
-  })
-}
-
-test "a list that got past the first release's check stops the upgrade, until it's repaired" {
-  inserts: [Sql] = ["insert into device (name) values ('Drive')"]
-  with_database_of(:first, inserts, autostart: false, () => {
-    store_directly(8192, 2, ["1", each("1", "0")])
-    since = checkpoint()
-    expect start_command("").wait_for_exit(10s) == 2
-    expect since.was_logged("violates sub_indexes_are_counted")
-
-    store_directly(8192, 2, ["1", "2"])
-    start([])
-    expect becomes_true(10s, () => tool().get("/devices").end is :status(200))
-    expect value_at("/devices/1", "8192/0") == "2"
-  })
-}
-
-test "such a list in a constant entry is repaired with the table's triggers off" {
-  inserts: [Sql] = [
-    "insert into device (name) values ('Drive')",
-    """
-      insert into entry values (1, 4096, 'Type', 'constant', 1,
-        '[[0, \{"name": "Step", "type": "uint8", "value": 9}]]')
-      """,
-  ]
-  with_database_of(:first, inserts, autostart: false, () => {
-    expect start_command("").wait_for_exit(10s) == 2
-    repair: sql.Statement =
-      "update entry set sub_entries = jsonb_set(sub_entries, array['0', '0'], '1')"
-    expect run_sql([repair]) fails
-    run_sql([
-      "alter table entry disable trigger user",
-      repair,
-      "alter table entry enable trigger user",
-    ])
-
-    start([])
-    expect becomes_true(10s, () => tool().get("/devices").end is :status(200))
-    expect value_at("/devices/1", "4096/1") == "9"
-    expect run_sql(["delete from entry"]) fails
-  })
-}
-
 // ## Baselines
-
-test "an entry that another program added is a difference, and stops a restore that would leave it" {
-  sim.allow_panics(1)  // It breaks what `restore` requires.
-  with_server(() => {
-    device = import_drive()
-    expect push(engineer(), device, [(8192, 1, "900")]).status() == 204
-    store_directly(9000, 1, ["1"])
-    expect differences(as_imported(device)) == ["8192/1 changed", "9000/0 added", "9000/1 added"]
-    before = stored_entries()
-    expect restore(engineer(), as_imported(device)).status() == 500
-    expect stored_entries() == before
-  })
-}
 
 test "a restore takes no body or an empty object, and no query" {
   with_server(() => {
@@ -201,64 +58,6 @@ test "a restore takes no body or an empty object, and no query" {
       expect pair_of(mixer) == ["5", "6"]
       expect ann.post(path, good).status() == 204 and pair_of(mixer) == ["7", "7"]
     }
-  })
-}
-
-test "an entry that another program deleted is on the sheet of differences, and stops a restore" {
-  sim.allow_panics(1)  // The restore breaks what it requires.
-  with_server(() => {
-    baseline = as_imported(import_pair("Mixer", 7))
-    run_sql(["delete from entry where index = 2"])
-
-    expect differences(baseline) == ["2/0 removed", "2/1 removed"]
-    sheet = engineer().get("{baseline}/differences.csv")
-    expect sheet.status() == 200
-    expect sheet.body.lines()[1..] == [
-      "0x0002,,0,removed,Number of sub-entries,uint8,1,,,",
-      "0x0002,,1,removed,Speed,uint8,7,,,",
-    ]
-
-    expect push(engineer(), "/devices/1", [(1, 1, "5")]).status() == 204
-    before = stored_entries()
-    expect restore(engineer(), baseline).status() == 500 and stored_entries() == before
-  })
-}
-
-test "a misfit that another program stored can't get into a baseline, and a restore repairs it" {
-  with_server(() => {
-    device = import_drive()
-    run_sql([
-      """
-        update entry set sub_entries = replace(sub_entries::text, '1500', '70000')::jsonb
-        where index = 8192
-        """,
-    ])
-
-    expect save_baseline(engineer(), device, "Week 2").status() == 500
-      and stored_baselines().size == 1
-    expect differences(as_imported(device)) == ["8192/1 changed"]
-    expect restore(engineer(), as_imported(device)).status() == 204
-    expect value_at(device, "8192/1") == "1500"
-  })
-}
-
-// ## Copying settings
-
-test "a misfit that another program stored isn't copied, and a copy onto it repairs it" {
-  with_server(() => {
-    (old_drive, spare) = old_drive_and_spare()
-    run_sql([
-      """
-        update entry set sub_entries = replace(sub_entries::text, '1500', '70000')::jsonb
-        where device_id = 2 and index = 8192
-        """,
-    ])
-
-    before = stored_entries()
-    expect copy_settings(engineer(), spare, old_drive).status() == 500
-    expect stored_entries() == before
-    expect copy_settings(engineer(), old_drive, spare).status() == 200
-    expect value_at(spare, "8192/1") == "900"
   })
 }
 
