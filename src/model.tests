@@ -1,5 +1,6 @@
-// A plain model of one device, for main.tests to compare the server with. It's written from SPEC.md
-// and NOTES.md, and shares no code with the server. It has few addresses, so that steps overlap.
+// A plain model of one device, for scenes/against_model.tests to compare the server with. It's
+// written from SPEC.md and NOTES.md, and shares no code with the server. It has few addresses, so
+// that steps overlap.
 
 pub type Index = Int where 0 <= it <= 4
 pub type SubIndex = Int where 0 <= it <= 3
