@@ -6,8 +6,8 @@ import server/test_db
 import /src/main { test_keys, with_server }
 import /src/model
 import ./helpers/api {
-  baseline_paths, client, compare, copy_settings, engineer, push, refusal, restore, save_baseline,
-  sheet_rows, tool,
+  baseline_paths, client, compare, copy_settings, engineer, listed_names, push, refusal, restore,
+  save_baseline, sheet_rows, tool,
 }
 
 with scenarios, Keys, keys.KeyChecks = test_keys()
@@ -76,8 +76,6 @@ fn compared_baselines() -> List<model.Compared> {
 }
 
 fn server_state() -> model.State {
-  devices = tool().get("/devices")
-
   // Only the database can say whether a write-only value was saved.
   secrets = test_db.rows("""
     select (pair -> 1 -> 'value')::text from entry, jsonb_array_elements(sub_entries) pair
@@ -87,9 +85,7 @@ fn server_state() -> model.State {
     entries: List.filled_by(model.rights.size, at => tool().get("/devices/1/entries/{at}").body),
     sheet_rows: sheet_rows("/devices/1/sheet.csv"),
     secrets: secrets.map(cells => cells[0] else "null"),
-    names: List
-      .filled_by(devices.int_at("items.size"), at => devices.text_at("items.{at}.name"))
-      .sorted(),
+    names: listed_names(tool().get("/devices")).sorted(),
     baselines: compared_baselines(),
   }
 }

@@ -3,8 +3,11 @@ import csv
 import keys
 import server/scenarios
 import /src/main { test_keys, with_server }
-import ./helpers/api { as_imported, compare, differences, engineer, new_baseline_path, push }
-import ./helpers/devices { import_drive, tune }
+import ./helpers/api {
+  add_sub_entry, as_imported, compare, differences, engineer, new_baseline_path, push, restore,
+  sheet_rows,
+}
+import ./helpers/devices { device_json, import_device, import_drive, import_entries, tune }
 
 with scenarios, Keys, keys.KeyChecks = test_keys()
 
@@ -50,5 +53,42 @@ test "the sheet of differences ends with the entries that weren't compared" {
       "0x2000,Ramp,6,added,,,,Note,string,'=A1",
       "0x3000,Unlock,,not_compared,,,,,,",
     ]
+  })
+}
+
+test "a device with no entries has sheets of only headings, and nothing to compare or restore" {
+  with_server(() => {
+    device = import_entries("Empty", [])
+    baseline = as_imported(device)
+    for path in ["{device}/sheet.csv", "{baseline}/differences.csv"] {
+      expect csv.rows(engineer().get(path).body, ',').map(cells => cells[0]) == ["Index"]
+    }
+
+    expect compare(baseline).body == `{"differences":[],"not_compared":[]}`
+    expect restore(engineer(), baseline).status() == 204
+  })
+}
+
+test "both sheets mark the same values, and neither marks a name for having a digit" {
+  // Each is a type, a value and its cell.
+  cases: List<(Str, Str, Str)> = [
+    ("string", `"a;=b"`, "a;'=b"),
+    ("int64", "-9999999999", "-9999999999"),
+    ("int64", "-10000000000", "'-10000000000"),
+    ("int64", "99999999999", "99999999999"),
+    ("int64", "100000000000", "'100000000000"),
+  ]
+
+  with_server(() => {
+    meter = import_device(device_json("Meter", [(1, "read_write", [])]).replace("Entry", "DEC1"))
+    for at, case in cases {
+      (declared, value, cell) = case
+      sub_entry = "{1 + at} DEC1 {declared} {value}"
+      expect add_sub_entry(engineer(), "{meter}/entries/1", sub_entry).status() == 204
+      expect sheet_rows("{meter}/sheet.csv")[1 + at]
+        == "0x0001|DEC1|read_write|{1 + at}|DEC1|{declared}|{cell}"
+      expect sheet_rows("{as_imported(meter)}/differences.csv")[1 + at]
+        == "0x0001|DEC1|{1 + at}|added||||DEC1|{declared}|{cell}"
+    }
   })
 }

@@ -4,8 +4,8 @@ import tasks
 import server/scenarios
 import server/test_db
 import /src/main { test_keys, with_server }
-import ./helpers/api { client, engineer, refusal, tool }
-import ./helpers/devices { drive, import_drive }
+import ./helpers/api { client, engineer, listed_names, refusal, tool }
+import ./helpers/devices { device_json, drive, import_device, import_drive, import_entries }
 import ./helpers/tables { stored_baselines, stored_entries }
 
 with scenarios, Keys, keys.KeyChecks = test_keys()
@@ -63,5 +63,28 @@ test "whatever fails, an import and its baseline are both saved or neither is" {
     saved = (stored_entries().size, test_db.rows("select name, saved_by from baseline"))
     expect saved == (4, [["As imported", "bo"]])
       or (saved == (0, []) and reply.end is not :status(201))
+  })
+}
+
+test "a name is taken only if it's spelled the same, and nothing else is wrong with the import" {
+  with_server(() => {
+    valve = device_json("Valve", [(1, "read_write", ["1 Speed uint8 7"])])
+    _ = import_device(valve)
+    expect refusal(engineer().post("/devices", valve)) == "409 name_taken"
+    expect refusal(engineer().post("/devices", valve.replace("7", "256"))) == "422 does_not_fit"
+    expect engineer().post("/devices", device_json("VALVE", [])).status() == 201
+  })
+}
+
+test "devices are listed 100 at a time, in the order that they were imported" {
+  set_time_limit(2m)
+  with_server(() => {
+    names = List.filled_by(101, at => "Device {101 - at}")
+    for name in names { _ = import_entries(name, []) }
+    first = tool().get("/devices")
+    expect listed_names(first) == names[..100]
+    rest = tool().get("/devices?after={first.text_at("next")}")
+    expect listed_names(rest) == ["Device 1"] and not rest.body.contains("next")
+    expect tool().get("/devices?after=zz").status() == 400
   })
 }

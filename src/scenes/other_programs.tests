@@ -49,6 +49,17 @@ test "the database refuses a list whose length isn't its count of sub-entries" {
   })
 }
 
+test "the database refuses to truncate the entries or the baselines" {
+  with_server(() => {
+    _ = import_drive()
+    before = (stored_entries(), stored_baselines())
+    expect run_sql(["truncate entry"]) fails
+    expect run_sql(["truncate baseline"]) fails
+    expect run_sql(["truncate device cascade"]) fails
+    expect (stored_entries(), stored_baselines()) == before
+  })
+}
+
 // ## What an earlier release let in
 
 test "a list that got past the first release's check stops the upgrade, until it's repaired" {

@@ -4,7 +4,7 @@ import keys
 import server/scenarios { anonymous }
 import /src/main { test_keys, with_server }
 import ./helpers/api { engineer, push, refusal, tool, value_at }
-import ./helpers/devices { import_drive }
+import ./helpers/devices { import_drive, import_pair }
 
 with scenarios, Keys, keys.KeyChecks = test_keys()
 
@@ -68,5 +68,15 @@ test "the review sheet has every sub-entry in order, as it is now, and no write-
 
     expect refusal(engineer().get("/devices/99/sheet.csv")) == "404 no_such_device"
     expect tool().get("{device}/sheet.csv").status() == 403
+  })
+}
+
+test "only an index may be in hex, and only after a small 0x" {
+  with_server(() => {
+    device = import_pair("Mixer", 3)
+    expect value_at(device, "0x0001/01") == "3"
+    for address in ["0X1/1", "1/0x1"] {
+      expect tool().get("{device}/entries/{address}").status() == 404
+    }
   })
 }

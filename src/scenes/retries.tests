@@ -3,13 +3,58 @@ import keys
 import server/scenarios
 import /src/main { test_keys, with_server }
 import ./helpers/api {
-  as_imported, client, copy_settings, engineer, push, refusal, restore, retry_key, save_baseline,
-  tool, under_key, value_at, values_at,
+  add_sub_entry, as_imported, client, copy_settings, engineer, listed_baselines, listed_names, push,
+  refusal, restore, retry_key, save_baseline, tool, under_key, value_at, values_at,
 }
-import ./helpers/devices { import_drive, import_pair, old_drive_and_spare }
+import ./helpers/devices { drive, import_drive, import_entries, import_pair, old_drive_and_spare }
 import ./helpers/every_change { with_each_good_change }
 
 with scenarios, Keys, keys.KeyChecks = test_keys()
+
+fn import_valve() -> Text {
+  import_entries("Valve", [(1, "read_write", ["1 Speed uint8 7"])])
+}
+
+test "an import that's retried under its key gets the same id, and is saved once" {
+  with_server(() => {
+    ann = under_key(retry_key)
+    id = ann.post("/devices", drive).int_at("id")
+    again = ann.post("/devices", drive)
+    expect again.status() == 201 and again.int_at("id") == id
+    expect listed_names(tool().get("/devices")) == ["Drive"]
+    expect listed_baselines("/devices/{id}") == ["As imported by ann"]
+  })
+}
+
+test "an addition or a removal that's retried under its key doesn't undo a later one" {
+  with_server(() => {
+    valve = import_valve()
+    (entry, adding, removing) =
+      ("{valve}/entries/1", under_key(retry_key), under_key("{retry_key}-2"))
+    expect add_sub_entry(adding, entry, "2 Trim uint8 9").status() == 204
+    expect engineer().delete("{entry}/2").status() == 204
+    expect add_sub_entry(adding, entry, "2 Trim uint8 9").status() == 204
+    expect value_at(valve, "1/0") == "1"
+
+    expect removing.delete("{entry}/1").status() == 204
+    expect add_sub_entry(engineer(), entry, "1 Speed uint8 3").status() == 204
+    expect removing.delete("{entry}/1").status() == 204 and value_at(valve, "1/1") == "3"
+  })
+}
+
+test "a key is only used up by a change that's saved, and only for the engineer who sent it" {
+  with_server(() => {
+    (valve, ann) = (import_valve(), under_key(retry_key))
+    limit = "{valve}/entries/1/5"
+    expect refusal(ann.put(limit, `{"value": 1}`)) == "404 no_such_sub_entry"
+    expect add_sub_entry(engineer(), "{valve}/entries/1", "5 Limit uint8 0").status() == 204
+    expect ann.put(limit, `{"value": 1}`).status() == 204 and value_at(valve, "1/5") == "1"
+
+    bo = client("bo").with_header("idempotency-key", retry_key)
+    expect bo.put(limit, `{"value": 4}`).status() == 204
+    expect refusal(ann.delete(limit)) == "409 key_reused" and value_at(valve, "1/5") == "4"
+  })
+}
 
 test "a retry under the same key doesn't undo a later write" {
   with_server(() => {

@@ -5,9 +5,9 @@ import server/two_worlds
 import /src/main { test_keys, with_server }
 import ./helpers/api {
   add_sub_entry, client, copy_settings, engineer, push, refusal, restore, retry_key, save_baseline,
-  tool, under_key, value_at,
+  sub_entry_json, tool, under_key, value_at,
 }
-import ./helpers/devices { import_drive }
+import ./helpers/devices { import_drive, import_entries }
 import ./helpers/tables { run_sql }
 
 with scenarios, Keys, keys.KeyChecks = test_keys()
@@ -28,6 +28,25 @@ test "a write-only value isn't shown, even to an engineer" {
     expect engineer().get("{device}/entries/0x3000").json_at("sub_entries.1")
       == `{"sub_index":1,"name":"Password","type":"string"}`
     expect value_at(device, "0x3000/0") == "1"
+  })
+}
+
+test "a write-only sub-entry's count of writes can't be seen or sent" {
+  with_server(() => {
+    (ann, device) = (engineer(), import_entries("Lock", [(1, "write_only", ["1 PIN uint16 4821"])]))
+    entry = "{device}/entries/1"
+    for _ in 0..2 {
+      expect ann.put("{entry}/1", `{"value": 1234}`).status() == 204
+    }
+
+    expect ann.get(entry).json_at("sub_entries.1") == `{"sub_index":1,"name":"PIN","type":"uint16"}`
+
+    counted = `{"times_written": 3, `
+    expect ann.put("{entry}/1", counted + `"value": 1234}`).status() == 400
+    expect ann.post(entry, counted + sub_entry_json("2 PIN uint16 1")[1..]).status() == 400
+
+    expect ann.delete("{entry}/1").status() == 204 and value_at(device, "1/0") == "0"
+    expect refusal(ann.get("{entry}/1")) == "404 no_such_sub_entry"
   })
 }
 

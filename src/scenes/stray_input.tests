@@ -2,7 +2,7 @@
 import keys
 import server/scenarios { anonymous }
 import /src/main { test_keys, with_server }
-import ./helpers/api { as_imported, engineer, push, tool }
+import ./helpers/api { as_imported, engineer, push, tool, value_at }
 import ./helpers/devices { import_pair, pair_of }
 import ./helpers/every_change { GoodChange, with_each_good_change }
 
@@ -65,5 +65,13 @@ test "a read ignores a query parameter, and a question mark alone isn't one" {
     expect tool().get("{mixer}/entries/1?x=1").status() == 200
     expect engineer().get("{mixer}/sheet.csv?x=1").status() == 200
     expect engineer().call("DELETE", "{mixer}/entries/1/1?", " \{ }\n").status() == 204
+  })
+}
+
+test "a change ignores a header that the service doesn't use" {
+  with_server(() => {
+    (mixer, ann) = (import_pair("Mixer", 7), engineer().with_header("if-match", `"x"`))
+    expect ann.put("{mixer}/entries/1/1", `{"value": 6}`).status() == 204
+    expect value_at(mixer, "1/1") == "6"
   })
 }

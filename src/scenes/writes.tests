@@ -149,3 +149,12 @@ test "sub-entry zero is right after engineers add and remove at once" {
     expect value_at(device, "0x2000/0") == "6" and tool().get(ramp).int_at("sub_entries.size") == 7
   })
 }
+
+test "a write, an addition and a removal each need a device" {
+  with_server(() => {
+    (ann, entry) = (engineer(), "/devices/99/entries/1")
+    expect refusal(ann.put("{entry}/1", `{"value": 1}`)) == "404 no_such_device"
+    expect refusal(add_sub_entry(ann, entry, "2 Trim uint8 9")) == "404 no_such_device"
+    expect refusal(ann.delete("{entry}/1")) == "404 no_such_device"
+  })
+}

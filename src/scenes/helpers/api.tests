@@ -75,6 +75,11 @@ pub fn sheet_rows(path: Str) -> List<Text> {
   csv.rows(engineer().get(path).body, ',')[1..].map(cells => cells.join("|"))
 }
 
+// Returns the names on a page of devices or baselines.
+pub fn listed_names(page: Reply) -> List<Text> {
+  List.filled_by(page.int_at("items.size"), at => page.text_at("items.{at}.name"))
+}
+
 // Returns the first page, with an item such as "Week 2 by bo" for each baseline.
 pub fn listed_baselines(device: Str) -> List<Text> {
   page = engineer().get("{device}/baselines")

@@ -8,13 +8,17 @@ pub fn import_device(body: Str) -> Text {
 }
 
 // Each entry is an index, its rights, and sub-entries such as "1 Speed uint16 900".
-pub fn import_entries(name: Str, entries: [(Int, Str, List<Str>)]) -> Text {
+pub fn device_json(name: Str, entries: [(Int, Str, List<Str>)]) -> Text {
   items = entries.map(((index, rights, sub_entries)) => {
     rows = sub_entries.map(sub_entry => sub_entry_json(sub_entry))
     "\{\"index\": {index}, \"name\": \"Entry\", \"rights\": \"{rights}\", \"sub_entries\": [{rows.join(", ")}]}"
   })
 
-  import_device("\{\"name\": \"{name}\", \"entries\": [{items.join(", ")}]}")
+  "\{\"name\": \"{name}\", \"entries\": [{items.join(", ")}]}"
+}
+
+pub fn import_entries(name: Str, entries: [(Int, Str, List<Str>)]) -> Text {
+  import_device(device_json(name, entries))
 }
 
 // ## A drive, which has an entry with each of the rights
