@@ -36,10 +36,7 @@ pub fn Dictionary.compare(self, baseline: Baseline) -> Comparison {
 
   claim is_in_order(result.differences)
 
-  claim every index: u16 {
-    result.not_compared.has(index) == (@entries.get(index)?.rights == Rights.write_only)
-  }
-
+  claim every index: u16 { result.not_compared.has(index) == is_secret_at(self, index) }
   claim result.not_compared.strictly_sorted((a, b) => a < b)
   claim every index: Int { result.entry_names.get(index) == @entries.get(index)?.name }
 
@@ -116,16 +113,13 @@ fn Baseline.sub_entry(self, index: u16, sub_index: u8) -> SubEntry? {
 }
 
 fn Dictionary.write_only_indexes(self) -> List<u16> {
-  claim every index: u16 {
-    result.has(index) == (@entries.get(index)?.rights == Rights.write_only)
-  }
-
+  claim every index: u16 { result.has(index) == is_secret_at(self, index) }
   claim result.strictly_sorted((a, b) => a < b)
 
   var found = List<u16>()
   for index in 0..0x1_0000 {
     invariant every done: u16 {
-      found.has(done) == (done < index and @entries.get(done)?.rights == Rights.write_only)
+      found.has(done) == (done < index and is_secret_at(self, done))
     }
 
     if @entries.get(index)?.rights == Rights.write_only { found.push(u16(index)) }

@@ -194,12 +194,12 @@ spec fn obstacle(spare: Dictionary, source: Dictionary, index: u16, sub_index: u
   if not spare.entries.has(index) { return :no_such_entry }
   if not is_open_to_change(spare, index) { return :not_writable }
   target = sub_entry_at(spare, index, sub_index) else return :no_such_sub_entry
-  if source.entries.get(index)?.rights != Rights.write_only {
+  if not is_secret_at(source, index) {
     return if values.device_can_hold(target.declared, setting.value) { none } else { :does_not_fit }
   }
 
   if not setting.declared.may_fit(target.declared) { return :does_not_fit }
-  stays_secret = spare.entries.get(index)?.rights == Rights.write_only
+  stays_secret = is_secret_at(spare, index)
   if stays_secret and setting.declared.always_fits(target.declared) { none } else { :write_only }
 }
 

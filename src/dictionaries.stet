@@ -129,13 +129,7 @@ pub fn Dictionary.write_all(edit self, writes: [Write]) {
   // Each sub-entry holds the last value that was written to it, and keeps its name and type.
   claim every index: u16, sub_index: u8 {
     if succeeds {
-      sub_entry_at(self, index, sub_index) == after_writes(
-        sub_entry_at(old self, index, sub_index),
-        is_secret_at(old self, index),
-        index,
-        sub_index,
-        writes,
-      )
+      sub_entry_at(self, index, sub_index) == after_writes(old self, index, sub_index, writes)
     }
   }
 
@@ -150,13 +144,7 @@ pub fn Dictionary.write_all(edit self, writes: [Write]) {
     }
 
     invariant every index: u16, sub_index: u8 {
-      sub_entry_at(staged, index, sub_index) == after_writes(
-        sub_entry_at(self, index, sub_index),
-        is_secret_at(self, index),
-        index,
-        sub_index,
-        writes[..done],
-      )
+      sub_entry_at(staged, index, sub_index) == after_writes(self, index, sub_index, writes[..done])
     }
 
     staged.write(write)
@@ -174,13 +162,7 @@ fn Dictionary.write(edit self, write: Write) {
   claim @entries.get(write.index)?.sub_zero == (old @entries).get(write.index)?.sub_zero
   claim every index: u16, sub_index: u8 {
     if succeeds {
-      sub_entry_at(self, index, sub_index) == after_write(
-        sub_entry_at(old self, index, sub_index),
-        is_secret_at(old self, index),
-        index,
-        sub_index,
-        write,
-      )
+      sub_entry_at(self, index, sub_index) == after_writes(old self, index, sub_index, [write])
     }
   }
 
@@ -366,32 +348,12 @@ spec fn with_value(before: SubEntry, value: Value, is_secret: Bool) -> SubEntry 
   SubEntry { ..before, times_written: count, value }
 }
 
-spec fn after_write(
-  before: SubEntry?,
-  is_secret: Bool,
-  index: u16,
-  sub_index: u8,
-  write: Write,
-) -> SubEntry? {
-  if write.index != index or write.sub_index != sub_index { return before }
-  with_value(try before, write.sent.value, is_secret)
-}
-
-spec fn after_writes(
-  before: SubEntry?,
-  is_secret: Bool,
-  index: u16,
-  sub_index: u8,
-  writes: [Write],
-) -> SubEntry? {
-  last = writes.last() else return before
-  after_write(
-    after_writes(before, is_secret, index, sub_index, writes[..writes.size - 1]),
-    is_secret,
-    index,
-    sub_index,
-    last,
-  )
+// What's at this address once the writes have been made, in order.
+spec fn after_writes(before: Dictionary, index: u16, sub_index: u8, writes: [Write]) -> SubEntry? {
+  last = writes.last() else return sub_entry_at(before, index, sub_index)
+  earlier = after_writes(before, index, sub_index, writes[..writes.size - 1])
+  if last.index != index or last.sub_index != sub_index { return earlier }
+  with_value(try earlier, last.sent.value, is_secret_at(before, index))
 }
 
 // A write-only sub-entry is either untouched, or has a higher count.

@@ -31,6 +31,18 @@ spec fn are_alike(a: Dictionary, b: Dictionary) -> Bool {
     }
 }
 
+// Nothing has changed but what's at an address. A key that isn't a 16-bit index has no address.
+spec fn keeps_outline(before: Dictionary, after: Dictionary) -> Bool {
+  keeps_rights(before, after)
+    and keeps_names(before, after)
+    and after.entries.keys() == before.entries.keys()
+    and every index: Int {
+      after.entries.get(index)?.sub_zero == before.entries.get(index)?.sub_zero
+        and (u16.of(index) is not none
+          or identical(after.entries.get(index), before.entries.get(index)))
+    }
+}
+
 // Storage only saves what a change leaves different, and a caller can time that.
 spec fn differ_alike(was_a: Dictionary, a: Dictionary, was_b: Dictionary, b: Dictionary) -> Bool {
   every index: u16, sub_index: u8 {
@@ -125,69 +137,38 @@ fn batches_agree(edit a: Dictionary, edit b: Dictionary, writes: List<Write>) ->
     == writes.find_where(write => not is_allowed(b, write))
   prove every index: u16, sub_index: u8 {
     sub_entries_are_alike(
-      after_writes(
-        sub_entry_at(a, index, sub_index),
-        is_secret_at(a, index),
-        index,
-        sub_index,
-        writes,
-      ),
-      after_writes(
-        sub_entry_at(b, index, sub_index),
-        is_secret_at(b, index),
-        index,
-        sub_index,
-        writes,
-      ),
-      is_secret: a.entries.get(index)?.rights == Rights.write_only,
+      after_writes(a, index, sub_index, writes),
+      after_writes(b, index, sub_index, writes),
+      is_secret_at(a, index),
     )
   } by {
-    writes_keep_alike(
-      sub_entry_at(a, index, sub_index),
-      sub_entry_at(b, index, sub_index),
-      index,
-      sub_index,
-      writes,
-    )
+    writes_keep_alike(a, b, index, sub_index, writes)
   }
 
-  spec is_accepted = every write in writes { is_allowed(a, write) }
   is_same = answers_agree(edit a, edit b, :writes(writes), :writes(writes))
-  prove counts_writes(old a, a) and counts_writes(old b, b)
-  prove keeps_rights(old a, a) and keeps_rights(old b, b)
-  prove is_accepted or (identical(a, old a) and identical(b, old b))
-  prove every index: u16, sub_index: u8 {
-    not is_accepted
-      or sub_entry_at(a, index, sub_index) == after_writes(
-        sub_entry_at(old a, index, sub_index),
-        is_secret_at(old a, index),
-        index,
-        sub_index,
-        writes,
-      )
-  }
+  proof addresses_show_likeness(old a, a, old b, b)
+  proof counts_show_differences(old a, a, old b, b)
+  is_same
+}
 
-  prove every index: u16, sub_index: u8 {
-    not is_accepted
-      or sub_entry_at(b, index, sub_index) == after_writes(
-        sub_entry_at(old b, index, sub_index),
-        is_secret_at(old b, index),
-        index,
-        sub_index,
-        writes,
-      )
-  }
-
-  // The batch's claims go by address, so compare the two that way first.
-  prove every index: u16, sub_index: u8 {
+// The claims of a batch and of a copy go by address, and `are_alike` goes by whole entries.
+proof fn addresses_show_likeness(
+  was_a: Dictionary,
+  a: Dictionary,
+  was_b: Dictionary,
+  b: Dictionary,
+) {
+  require are_alike(was_a, was_b), keeps_outline(was_a, a), keeps_outline(was_b, b)
+  require every index: u16, sub_index: u8 {
     sub_entries_are_alike(
       sub_entry_at(a, index, sub_index),
       sub_entry_at(b, index, sub_index),
-      is_secret: a.entries.get(index)?.rights == Rights.write_only,
+      is_secret_at(a, index),
     )
   }
 
-  // A key that isn't a 16-bit index has no address, but then no write can name it.
+  claim are_alike(a, b)
+
   prove every index, entry in a.entries {
     b.entries.get(index) is some(other) and entries_are_alike(entry, other)
   } by {
@@ -197,13 +178,10 @@ fn batches_agree(edit a: Dictionary, edit b: Dictionary, writes: List<Write>) ->
           and b.entries[index].sub_entries.value.get(sub_index) == sub_entry_at(b, named, sub_index)
       }
     } else {
-      prove identical(a.entries.get(index), (old a).entries.get(index))
-      prove identical(b.entries.get(index), (old b).entries.get(index))
+      prove identical(a.entries.get(index), was_a.entries.get(index))
+      prove identical(b.entries.get(index), was_b.entries.get(index))
     }
   }
-
-  proof counts_show_differences(old a, a, old b, b)
-  is_same
 }
 
 // A secret differs just if its count does, and the counts are the same in both.
@@ -219,14 +197,20 @@ proof fn counts_show_differences(
   claim differ_alike(was_a, a, was_b, b)
 }
 
-proof fn writes_keep_alike(a: SubEntry?, b: SubEntry?, index: u16, sub_index: u8, writes: [Write]) {
-  claim if sub_entries_are_alike(a, b, is_secret: true) {
-    sub_entries_are_alike(
-      after_writes(a, true, index, sub_index, writes),
-      after_writes(b, true, index, sub_index, writes),
-      is_secret: true,
-    )
-  }
+proof fn writes_keep_alike(
+  a: Dictionary,
+  b: Dictionary,
+  index: u16,
+  sub_index: u8,
+  writes: [Write],
+) {
+  require are_alike(a, b)
+
+  claim sub_entries_are_alike(
+    after_writes(a, index, sub_index, writes),
+    after_writes(b, index, sub_index, writes),
+    is_secret_at(a, index),
+  )
 }
 
 fn additions_agree(edit a: Dictionary, edit b: Dictionary, index: u16, new: NewSubEntry) -> Bool
@@ -325,7 +309,7 @@ pub fn copies_agree(
     sub_entries_are_alike(
       after_copy(a, from_a, index, sub_index),
       after_copy(b, from_b, index, sub_index),
-      is_secret: a.entries.get(index)?.rights == Rights.write_only,
+      is_secret_at(a, index),
     )
   }
 
@@ -336,28 +320,7 @@ pub fn copies_agree(
       and sub_entry_at(b, index, sub_index) == after_copy(old b, from_b, index, sub_index)
   }
 
-  prove every index: u16, sub_index: u8 {
-    sub_entries_are_alike(
-      sub_entry_at(a, index, sub_index),
-      sub_entry_at(b, index, sub_index),
-      is_secret: a.entries.get(index)?.rights == Rights.write_only,
-    )
-  }
-
-  prove every index, entry in a.entries {
-    b.entries.get(index) is some(other) and entries_are_alike(entry, other)
-  } by {
-    if u16.of(index) is some(named) {
-      prove every sub_index: u8 {
-        entry.sub_entries.value.get(sub_index) == sub_entry_at(a, named, sub_index)
-          and b.entries[index].sub_entries.value.get(sub_index) == sub_entry_at(b, named, sub_index)
-      }
-    } else {
-      prove identical(a.entries.get(index), (old a).entries.get(index))
-      prove identical(b.entries.get(index), (old b).entries.get(index))
-    }
-  }
-
+  proof addresses_show_likeness(old a, a, old b, b)
   is_same
 }
 
