@@ -11,6 +11,10 @@ pub data Difference {
   now: SubEntry?,
 }
 
+Difference is Addressed {
+  fn address(self) -> Address { Address { index: @index, sub_index: @sub_index } }
+}
+
 pub data Comparison {
   differences: List<Difference>,
   not_compared: List<u16>,              // The indexes of the write-only entries.
@@ -160,10 +164,6 @@ spec fn is_difference(item: Difference, before: Baseline, now: Baseline) -> Bool
   item.before == saved_at(before, item.index, item.sub_index)
     and item.now == saved_at(now, item.index, item.sub_index)
     and is_rightly_named(item)
-}
-
-spec fn comes_before(a: Difference, b: Difference) -> Bool {
-  a.index < b.index or (a.index == b.index and a.sub_index < b.sub_index)
 }
 
 // So no address is repeated.

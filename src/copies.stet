@@ -3,6 +3,11 @@
 part of dictionaries
 
 pub data Skipped { index: u16, sub_index: u8, code: Reason }
+
+Skipped is Addressed {
+  fn address(self) -> Address { Address { index: @index, sub_index: @sub_index } }
+}
+
 pub data CopyReport is Json { copied: Int = 0, skipped: List<Skipped> = [] }
 
 // Copies each setting that it can, and lists the others.
@@ -31,7 +36,7 @@ pub fn Dictionary.copy_from(edit self, source: Dictionary) -> CopyReport {
     }
   }
 
-  claim result.skipped.strictly_sorted(is_listed_before)
+  claim result.skipped.strictly_sorted(comes_before)
   claim result.copied + result.skipped.size == source.settings().size
 
   claim if (old self).is_valid() { @is_valid() }
@@ -85,14 +90,12 @@ pub fn Dictionary.copy_from(edit self, source: Dictionary) -> CopyReport {
   report
 }
 
-data Address { index: u16, sub_index: u8 }
-
 fn Dictionary.settings(self) -> List<Address> {
   claim every index: u16, sub_index: u8 {
     result.has(Address { index, sub_index }) == is_setting(self, index, sub_index)
   }
 
-  claim result.strictly_sorted(is_lower)
+  claim result.strictly_sorted(comes_before)
 
   var found = List<Address>()
   for index in 0..0x1_0000 {
@@ -116,7 +119,7 @@ fn addresses_in(entry: Entry, index: u16) -> List<Address> {
     result.has(at) == (at.index == index and entry.sub_entries.value.has(at.sub_index))
   }
 
-  claim result.strictly_sorted(is_lower)
+  claim result.strictly_sorted(comes_before)
 
   entry.sub_entries.value.keys().sorted().map(sub_index => Address { index, sub_index })
 }
@@ -216,12 +219,4 @@ spec fn skipped_among(settings: [Address], spare: Dictionary, source: Dictionary
     code = try obstacle(spare, source, at.index, at.sub_index)
     Skipped { index: at.index, sub_index: at.sub_index, code }
   })
-}
-
-spec fn is_lower(a: Address, b: Address) -> Bool {
-  a.index < b.index or (a.index == b.index and a.sub_index < b.sub_index)
-}
-
-spec fn is_listed_before(a: Skipped, b: Skipped) -> Bool {
-  a.index < b.index or (a.index == b.index and a.sub_index < b.sub_index)
 }

@@ -31,6 +31,15 @@ pub fn Dictionary.is_valid(self) -> Bool {
 // Each sub-entry zero counts.
 fn Dictionary.size(self) -> i128 { maps.sum(@entries, entry => 1 + Int(entry.sub_zero)) }
 
+data Address { index: u16, sub_index: u8 }
+
+// An item of a list that's in order of address.
+trait Addressed { address(self) -> Address }
+
+Address is Addressed {
+  fn address(self) -> Address { self }
+}
+
 // A refusal of a whole dictionary has no index.
 pub data Refusal { index: u16? = none, sub_index: u8? = none, reason: Reason }
 
@@ -276,6 +285,11 @@ spec fn is_as_sent(entry: Entry, sent: NewEntry) -> Bool {
     and every sub_index, _ in entry.sub_entries.value {
       any new in sent.sub_entries { new.sub_index == sub_index }
     }
+}
+
+spec fn comes_before<T: Addressed>(first: T, second: T) -> Bool {
+  (a, b) = (first.address(), second.address())
+  a.index < b.index or (a.index == b.index and a.sub_index < b.sub_index)
 }
 
 spec fn sub_entry_at(dictionary: Dictionary, index: u16, sub_index: u8) -> SubEntry? {

@@ -302,7 +302,7 @@ pub fn copies_agree(
     prove at == Address { index: at.index, sub_index: at.sub_index }
   }
 
-  proof same_members_sorted(settings_a, settings_b, is_lower)
+  proof same_members_sorted(settings_a, settings_b, comes_before)
   prove skipped_among(settings_a, a, from_a) == skipped_among(settings_b, b, from_b)
 
   prove every index: u16, sub_index: u8 {
