@@ -243,16 +243,15 @@ pub fn Dictionary.remove_sub_entry(edit self, index: u16, sub_index: u8) {
 
 // ## Any change
 
-// All that a route can do to an imported device. The proof in privacy.stet covers each case.
+// All that a route can do to an imported device, apart from `copy_from`, which takes a second
+// device and has a report. privacy.stet has a proof for each case, and one for that.
 pub type Change =
   | writes(List<Write>)
   | add(index: u16, new: NewSubEntry)
   | remove(index: u16, sub_index: u8)
   | restore(Baseline)
-  | copy_from(Dictionary)
 
-pub fn Dictionary.apply(edit self, change: Change) -> CopyReport? {
-  claim if succeeds { (result is not none) == (change is :copy_from(_)) }
+pub fn Dictionary.apply(edit self, change: Change) {
   claim if succeeds and (old self).is_valid() { @is_valid() }
 
   match change {
@@ -260,10 +259,7 @@ pub fn Dictionary.apply(edit self, change: Change) -> CopyReport? {
     :add(index, new) => @add_sub_entry(index, new)
     :remove(index, sub_index) => @remove_sub_entry(index, sub_index)
     :restore(baseline) => @restore(baseline)
-    :copy_from(source) => return @copy_from(source)
   }
-
-  none
 }
 
 // ## Terms for the claims

@@ -103,7 +103,7 @@ pub proof fn comparisons_agree(a: Dictionary, b: Dictionary, baseline: Baseline)
   )
 }
 
-// `apply` is all that storage lets a handler do to an imported device.
+// `apply` and `copy_from` are all that storage lets a handler do to an imported device.
 pub fn changes_agree(edit a: Dictionary, edit b: Dictionary, change: Change) -> Bool fails nothing {
   proved require are_alike(a, b)
   claim result
@@ -111,14 +111,13 @@ pub fn changes_agree(edit a: Dictionary, edit b: Dictionary, change: Change) -> 
   claim differ_alike(old a, a, old b, b)
 
   // Without this, a new case could pass by doing nothing.
-  claim answers_agree(to_a: change, to_b: change) returned true
+  claim answers_agree(change: change) returned true
 
   match change {
     :writes(writes) => batches_agree(edit a, edit b, writes)
     :add(index, new) => additions_agree(edit a, edit b, index, new)
     :remove(index, sub_index) => removals_agree(edit a, edit b, index, sub_index)
     :restore(baseline) => restores_agree(edit a, edit b, baseline)
-    :copy_from(source) => copies_agree(edit a, edit b, source, source)
   }
 }
 
@@ -145,7 +144,7 @@ fn batches_agree(edit a: Dictionary, edit b: Dictionary, writes: List<Write>) ->
     writes_keep_alike(a, b, index, sub_index, writes)
   }
 
-  is_same = answers_agree(edit a, edit b, :writes(writes), :writes(writes))
+  is_same = answers_agree(edit a, edit b, :writes(writes))
   proof addresses_show_likeness(old a, a, old b, b)
   proof counts_show_differences(old a, a, old b, b)
   is_same
@@ -230,7 +229,7 @@ fn additions_agree(edit a: Dictionary, edit b: Dictionary, index: u16, new: NewS
   prove (sub_entry_at(a, index, new.sub_index) is none)
     == (sub_entry_at(b, index, new.sub_index) is none)
 
-  is_same = answers_agree(edit a, edit b, :add(index, new), :add(index, new))
+  is_same = answers_agree(edit a, edit b, :add(index, new))
 
   // Only that entry can have changed.
   prove a.entries.keys() == b.entries.keys()
@@ -248,7 +247,7 @@ fn removals_agree(edit a: Dictionary, edit b: Dictionary, index: u16, sub_index:
   claim are_alike(a, b)
   claim differ_alike(old a, a, old b, b)
 
-  is_same = answers_agree(edit a, edit b, :remove(index, sub_index), :remove(index, sub_index))
+  is_same = answers_agree(edit a, edit b, :remove(index, sub_index))
 
   // Only the entry that's named can have changed.
   prove a.entries.keys() == b.entries.keys()
@@ -271,7 +270,7 @@ fn restores_agree(edit a: Dictionary, edit b: Dictionary, baseline: Baseline) ->
     == b.entries.keys().map(index => 1 + sub_zero_if_restored(b, baseline, index))
   prove count_if_restored(a, baseline) == count_if_restored(b, baseline)
 
-  is_same = answers_agree(edit a, edit b, :restore(baseline), :restore(baseline))
+  is_same = answers_agree(edit a, edit b, :restore(baseline))
   prove keeps_rights(old a, a)
   prove counts_writes(old a, a) and counts_writes(old b, b)
   prove are_alike(a, b)
@@ -313,7 +312,7 @@ pub fn copies_agree(
     )
   }
 
-  is_same = answers_agree(edit a, edit b, :copy_from(from_a), :copy_from(from_b))
+  is_same = a.copy_from(from_a) == b.copy_from(from_b)
 
   prove every index: u16, sub_index: u8 {
     sub_entry_at(a, index, sub_index) == after_copy(old a, from_a, index, sub_index)
@@ -324,13 +323,12 @@ pub fn copies_agree(
   is_same
 }
 
-// Makes a change to each, and returns whether they got the same answer.
-fn answers_agree(edit a: Dictionary, edit b: Dictionary, to_a: Change, to_b: Change) -> Bool {
-  answer_to(edit a, to_a) == answer_to(edit b, to_b)
+// Makes the change to each, and returns whether they got the same answer.
+fn answers_agree(edit a: Dictionary, edit b: Dictionary, change: Change) -> Bool {
+  refusal_from(edit a, change) == refusal_from(edit b, change)
 }
 
-type Answer = done(CopyReport?) | refused(Refusal)
-
-fn answer_to(edit dictionary: Dictionary, change: Change) -> Answer {
-  :done(dictionary.apply(change) catch refusal { return :refused(refusal) })
+fn refusal_from(edit dictionary: Dictionary, change: Change) -> Refusal? {
+  dictionary.apply(change) catch refusal { return refusal }
+  none
 }

@@ -171,10 +171,7 @@ data KeptReport { copied: Int, skipped: List<(u16, u8, Reason)> }
 KeptReport is Json { is_saved = true }
 
 fn copy_settings(_: Engineer, edit tx: Tx, id: Int, source: Source) -> KeptReport {
-  report = storage.copy_settings(edit tx, source.from, id) catch Refusal(refusal) {
-    fail refused(refusal)
-  }
-
+  report = storage.copy_settings(edit tx, source.from, id)
   skipped = report.skipped.map(item => (item.index, item.sub_index, item.code))
   KeptReport { copied: report.copied, skipped }
 }

@@ -109,9 +109,8 @@ pub fn copy_settings(edit tx: Tx, source_id: Int, spare_id: Int) -> CopyReport {
   }
 
   (_, source) = update(edit tx, source_id, _ => {})
-  change = Change.copy_from(source)
-  (report, _) = update(edit tx, spare_id, spare => spare.apply(change))
-  report else panic("a copy has a report")
+  (report, _) = update(edit tx, spare_id, spare => spare.copy_from(source))
+  report
 }
 
 pub data ListedDevice is Json, Row { id: Int, name: Text }
