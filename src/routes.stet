@@ -1,5 +1,4 @@
 // The HTTP API.
-import error
 import json { Json }
 import server/db { Page, Tx }
 import server/http { Created, Reply }
@@ -8,10 +7,9 @@ import server/sheets
 import server/verbs { Verbs }
 import ./access { Engineer, EngineerOrTool }
 import ./changes
-import ./dictionaries {
-  Change, Comparison, CopyReport, NewDevice, NewSubEntry, Refusal, Skipped, Write,
-}
+import ./dictionaries { Comparison, CopyReport, NewDevice, NewSubEntry, Refusal, Skipped, Write }
 import ./entries { Listing, Name, Reading, Reason }
+import ./refusals { refused }
 import ./review_sheet
 import ./storage { ListedBaseline, ListedDevice }
 import ./values { SentValue }
@@ -72,21 +70,17 @@ fn list_devices(_: EngineerOrTool, paging: owned.Wanted<100>) -> Page<ListedDevi
 data Imported is Json { id: Int }
 
 fn import_device(by: Engineer, edit tx: Tx, new: NewDevice) -> Created<Imported> {
-  id = storage.import_device(edit tx, new, by.id) catch Refusal(refusal) { fail refused(refusal) }
-  Created(Imported { id })
+  Created(Imported { id: storage.import_device(edit tx, new, by.id) })
 }
 
 // ## Reading
 
 fn read_entry(_: EngineerOrTool, id: Int, index: PathIndex) -> Listing {
-  storage.read_entry(id, index.number) catch Refusal(refusal) { fail refused(refusal) }
+  storage.read_entry(id, index.number)
 }
 
 fn read_sub_entry(_: EngineerOrTool, id: Int, index: PathIndex, sub_index: u8) -> Reading {
-  reading = storage.read_sub_entry(id, index.number, sub_index) catch Refusal(refusal) {
-    fail refused(refusal)
-  }
-
+  reading = storage.read_sub_entry(id, index.number, sub_index)
   if reading.value is none {
     fail refused(Refusal { index: index.number, sub_index, reason: :write_only })
   }
@@ -103,29 +97,25 @@ fn download_sheet(_: Engineer, id: Int) -> http.Response {
 
 // ## Changing
 
-fn change_device(edit tx: Tx, id: Int, change: Change) {
-  storage.change_device(edit tx, id, change) catch Refusal(refusal) { fail refused(refusal) }
-}
-
 data Batch is Json { writes: List<Write> }
 
 fn write_batch(_: Engineer, edit tx: Tx, id: Int, take batch: Batch) {
-  change_device(edit tx, id, :writes(take batch.writes))
+  storage.change_device(edit tx, id, :writes(take batch.writes))
 }
 
 data NewValue is Json { value: SentValue }
 
 fn write_one(_: Engineer, edit tx: Tx, id: Int, index: PathIndex, sub_index: u8, new: NewValue) {
   write = Write { index: index.number, sub_index, sent: new.value }
-  change_device(edit tx, id, :writes([write]))
+  storage.change_device(edit tx, id, :writes([write]))
 }
 
 fn add_sub_entry(_: Engineer, edit tx: Tx, id: Int, index: PathIndex, new: NewSubEntry) {
-  change_device(edit tx, id, :add(index.number, new))
+  storage.change_device(edit tx, id, :add(index.number, new))
 }
 
 fn remove_sub_entry(_: Engineer, edit tx: Tx, id: Int, index: PathIndex, sub_index: u8) {
-  change_device(edit tx, id, :remove(index.number, sub_index))
+  storage.change_device(edit tx, id, :remove(index.number, sub_index))
 }
 
 // ## Baselines
@@ -151,7 +141,7 @@ fn download_differences(_: Engineer, id: Int, baseline: Int) -> http.Response {
 }
 
 fn restore_baseline(_: Engineer, edit tx: Tx, id: Int, baseline: Int) {
-  storage.restore_baseline(edit tx, id, baseline) catch Refusal(refusal) { fail refused(refusal) }
+  storage.restore_baseline(edit tx, id, baseline)
 }
 
 // ## Copying
@@ -184,29 +174,4 @@ fn report_copy(take response: http.Response) -> http.Response {
   })
 
   if response.is_repeat { report.as_repeat() } else { report }
-}
-
-// ## Refusals
-
-table explain(reason: Reason) -> (u16, Literal) {
-  :no_such_entry     => (404, "there's no such entry")
-  :no_such_sub_entry => (404, "there's no such sub-entry")
-  :write_only        => (409, "the entry is write-only")
-  :not_writable      => (409, "the entry is constant or read-only")
-  :does_not_fit      => (422, "the value doesn't fit the declared type")
-  :sub_index_zero    => (422, "sub-entry zero is the count, which the service keeps")
-  :index_taken       => (409, "there's already an entry at that index")
-  :sub_index_taken   => (409, "there's already a sub-entry at that sub-index")
-  :dictionary_full   => (409, "the dictionary would have too many sub-entries")
-}
-
-fn refused(refusal: Refusal) -> error.Error {
-  (status, why) = explain(refusal.reason)
-  message: error.Sentence = match (refusal.index, refusal.sub_index) {
-    (some(index), some(sub_index)) => "index {index}, sub-index {sub_index}: {why}"
-    (some(index), none) => "index {index}: {why}"
-    (none, _) => "{why}"
-  }
-
-  error.new(status, message, code: "{refusal.reason}")
 }

@@ -8,6 +8,7 @@ import server/db { Tx }
 import server/db_group
 import ./dictionaries { Baseline, Change, Comparison, CopyReport, Dictionary, NewDevice, Refusal }
 import ./entries { Entry, Listing, Name, Reading }
+import ./refusals { refused }
 
 fn declare_tables(edit dictionary: Dictionary, edit tables: db_group.Tables) {
   tables.row("device (id)", edit dictionary.device)
@@ -15,9 +16,9 @@ fn declare_tables(edit dictionary: Dictionary, edit tables: db_group.Tables) {
 }
 
 // These claims are proved for each change that the program passes.
-fn keep_rules<T: Owned, E>(
+fn keep_rules<T: Owned>(
   edit dictionary: Dictionary,
-  change: pure fn(edit Dictionary) -> T fails E | error.Error,
+  change: pure fn(edit Dictionary) -> T fails Refusal | error.Error,
 ) -> T {
   // Each sub-entry zero is its entry's count, and each value fits its type.
   claim if succeeds and (old dictionary).is_valid() { dictionary.is_valid() }
@@ -49,11 +50,12 @@ fn keep_rules<T: Owned, E>(
 }
 
 // Locks the device's dictionary until the transaction ends, and saves what `change` does to it.
-// Returns what `change` returns, and the dictionary. If `change` fails, nothing is saved.
-fn update<T: Owned, E>(
+// Returns what `change` returns, and the dictionary. If `change` fails, nothing is saved, and a
+// Refusal becomes the error that the caller is sent.
+fn update<T: Owned>(
   edit tx: Tx,
   device_id: Int,
-  change: pure fn(edit Dictionary) -> T fails E | error.Error,
+  change: pure fn(edit Dictionary) -> T fails Refusal | error.Error,
 ) -> (T, Dictionary) {
   db_group.update(
     edit tx,
@@ -62,7 +64,9 @@ fn update<T: Owned, E>(
     declare_tables,
     Dictionary.is_valid,
     dictionary => keep_rules(edit dictionary, change),
-  )
+  ) catch Refusal(refusal) {
+    fail refused(refusal)
+  }
 }
 
 // Saves the device with its first baseline, and returns the device's id.
@@ -122,7 +126,7 @@ pub fn list_devices(wanted: db.PageRequest) -> db.Page<ListedDevice> {
 
 fn find_entry(device_id: Int, index: u16) -> Entry {
   db.one<Entry>("select * from entry where device_id = {device_id} and index = {index}")
-    else fail Refusal { index, reason: :no_such_entry }
+    else fail refused(Refusal { index, reason: :no_such_entry })
 }
 
 pub fn read_entry(device_id: Int, index: u16) -> Listing {
@@ -131,7 +135,7 @@ pub fn read_entry(device_id: Int, index: u16) -> Listing {
 
 pub fn read_sub_entry(device_id: Int, index: u16, sub_index: u8) -> Reading {
   find_entry(device_id, index).read(sub_index)
-    else fail Refusal { index, sub_index, reason: :no_such_sub_entry }
+    else fail refused(Refusal { index, sub_index, reason: :no_such_sub_entry })
 }
 
 pub fn has_device(device_id: Int) -> Bool {
