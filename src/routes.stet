@@ -39,7 +39,13 @@ pub fn add_routes(edit router: http.Router<Text>) {
       both.read("GET /devices/:id/baselines/:baseline/differences", read_differences)
       both.read("GET /devices/:id/baselines/:baseline/differences.csv", download_differences)
       changes.add(edit both, "POST /devices/:id/baselines/:baseline/restore", restore_baseline)
-      changes.add(edit both, "POST /devices/:id/copy", copy_settings, devices_of_copy, report_copy)
+      changes.add(
+        edit both,
+        "POST /devices/:id/copy",
+        copy_settings,
+        needs: devices_of_copy,
+        reply: unpack_report,
+      )
     })
   })
 }
@@ -148,15 +154,17 @@ fn restore_baseline(_: Engineer, edit tx: Tx, id: Int, baseline: Int) {
 
 data Source is Json { from: Int }
 
-data SentCopy { id: Int, source: Source }
+// These are the handler's inputs, which are also read before it runs, to find the copy's queues.
+data CopyInputs { id: Int, source: Source }
 
 fn devices_of_copy(call: changes.Call) -> changes.Needs {
-  sent = call.inputs<SentCopy>()
-  :source_and_spare(source: sent.source.from, spare: sent.id)
+  inputs = call.inputs<CopyInputs>()
+  :source_and_spare(source: inputs.source.from, spare: inputs.id)
 }
 
-// What's kept of a copy for its retries. The library keeps no reply of over 1 MiB, and a report can
-// be 1.2 MB. Without its items' field names it's about half of that.
+// The caller gets a CopyReport, which can be 1.2 MB, and the library keeps no reply of over 1 MiB
+// for a retry. So the handler replies with this, which has no field names in its items and is about
+// half the size, and `unpack_report` makes the CopyReport again on the way out.
 data KeptReport { copied: Int, skipped: List<(u16, u8, Reason)> }
 KeptReport is Json { is_saved = true }
 
@@ -166,12 +174,11 @@ fn copy_settings(_: Engineer, edit tx: Tx, id: Int, source: Source) -> KeptRepor
   KeptReport { copied: report.copied, skipped }
 }
 
-fn report_copy(take response: http.Response) -> http.Response {
+// A retry doesn't run the handler, and has only the bytes that were kept. So this decodes those,
+// and a first reply goes the same way, so that the two can't differ.
+fn unpack_report(take response: http.Response) -> http.Response {
   kept = json.decode<KeptReport>(response.bytes() else panic("a copy replies with its report"))
-  report = Reply.respond(CopyReport {
-    copied: kept.copied,
-    skipped: kept.skipped.map(((index, sub_index, code)) => Skipped { index, sub_index, code }),
-  })
-
-  if response.is_repeat { report.as_repeat() } else { report }
+  skipped = kept.skipped.map(((index, sub_index, code)) => Skipped { index, sub_index, code })
+  unpacked = Reply.respond(CopyReport { copied: kept.copied, skipped })
+  if response.is_repeat { unpacked.as_repeat() } else { unpacked }
 }
