@@ -1,12 +1,11 @@
 #!/usr/bin/env python3
 # Queues single writes for a large device on the built server, and times requests for another. It
 # takes about a minute and depends on the machine's speed, so README.md says how to run it by hand.
-import csv
-import io
 import time
 from concurrent.futures import ThreadPoolExecutor
 
-from harness import call, entry, import_device, send, sub_entry, two_servers
+from devices import entry, import_device, import_pair, sub_entry
+from harness import call, send, sheet_values, two_servers
 
 
 def seconds(*request):
@@ -28,14 +27,12 @@ def try_writes_at_once(busy, mixer, count, value):
 
     print(f"Of {count} writes, {statuses.count(204)} were saved. Mixer waited up to {max(waits):.2f} s.")
     assert max(waits) < 1 and set(statuses) <= {204, 503}
-    rows = csv.DictReader(io.StringIO(call(200, "GET", f"{busy}/sheet.csv")))
-    values = [row["Value"] for row in rows if row["Sub-index"] == "1"]
-    assert [it == str(value) for it in values[:count]] == [status == 204 for status in statuses]
+    assert [it == str(value) for it in sheet_values(busy)[:count]] == [status == 204 for status in statuses]
     return statuses
 
 
 with two_servers():
     busy = import_device("Busy", [entry(index, [sub_entry(1, "uint16", 0)]) for index in range(1, 10_001)])
-    mixer = import_device("Mixer", [entry(index, [sub_entry(1, "uint8", 7)]) for index in (1, 2)])
+    mixer = import_pair("Mixer")
     assert try_writes_at_once(busy, mixer, 100, 1) == [204] * 100
     try_writes_at_once(busy, mixer, 400, 2)

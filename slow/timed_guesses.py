@@ -1,13 +1,13 @@
 #!/usr/bin/env python3
 # Times right and wrong guesses at a write-only value on the built server. Anything else on the
 # machine disturbs it, so README.md says how to run it by hand.
-import json
 import random
 import string
 import time
 from statistics import median
 
-from harness import call, entry, import_device, sub_entry, two_servers
+from devices import entry, import_device, sub_entry
+from harness import call, copy, push, two_servers
 
 RIGHT, WRONG, ALSO_WRONG = 4821, 4820, 4819
 TRIES = 200
@@ -47,19 +47,18 @@ def compare_guesses(label, time_guess):
 def try_spare(source, name, others):
     spare = import_lock(name, 0, others)
 
-    def copy():
-        reply = call(200, "POST", f"{spare}/copy", {"from": int(source.removeprefix("/devices/"))})
-        assert json.loads(reply) == {"copied": 1, "skipped": []}
+    def copy_pin():
+        assert copy(source, spare) == {"copied": 1, "skipped": []}
 
     def write(guess):
         call(204, "PUT", f"{spare}/entries/8448/1", {"value": guess})
 
-    def push(guess):
-        call(204, "POST", f"{spare}/writes", {"writes": [{"index": 8448, "sub_index": 1, "value": guess}]})
+    def write_in_batch(guess):
+        push(spare, [{"index": 8448, "sub_index": 1, "value": guess}])
 
-    compare_guesses(f"{name}, a write", lambda guess: copy() or milliseconds(lambda: write(guess)))
-    compare_guesses(f"{name}, a batch", lambda guess: copy() or milliseconds(lambda: push(guess)))
-    compare_guesses(f"{name}, a copy", lambda guess: write(guess) or milliseconds(copy))
+    compare_guesses(f"{name}, a write", lambda guess: copy_pin() or milliseconds(lambda: write(guess)))
+    compare_guesses(f"{name}, a batch", lambda guess: copy_pin() or milliseconds(lambda: write_in_batch(guess)))
+    compare_guesses(f"{name}, a copy", lambda guess: write(guess) or milliseconds(copy_pin))
 
 
 with two_servers():

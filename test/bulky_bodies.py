@@ -3,7 +3,8 @@
 # memory or time.
 import json
 
-from harness import PORTS, call, entry, import_device, sub_entry, two_servers
+from devices import entry, import_device, sub_entry
+from harness import PORTS, call, two_servers
 
 CRAMPED_PORT = PORTS[1]  # Its server has little memory, so a few MB show what 50 would do.
 

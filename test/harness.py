@@ -1,6 +1,8 @@
-# Starts and calls the built server, for the scripts beside this. It needs the program's path in
-# PROGRAM, free ports from PORT, and an empty database in DATABASE_URL.
+# Starts and calls the built server, for the scripts here and in slow/. It needs the program's path
+# in PROGRAM, free ports from PORT, and an empty database in DATABASE_URL.
+import csv
 import http.client
+import io
 import json
 import os
 import socket
@@ -64,14 +66,30 @@ def call(status, method, path, body=None, port=PORTS[0], key=None):
     return text
 
 
-def sub_entry(sub_index, kind, value, name="Step"):
-    return {"sub_index": sub_index, "name": name, "type": kind, "value": value}
+def get(path, port=PORTS[0]):
+    return json.loads(call(200, "GET", path, port=port))
 
 
-def entry(index, sub_entries, name="Steps", rights="read_write"):
-    return {"index": index, "name": name, "rights": rights, "sub_entries": sub_entries}
+def sheet_rows(path, port=PORTS[0]):
+    """Returns each row below the headings, as a dict by heading."""
+    return list(csv.DictReader(io.StringIO(call(200, "GET", path, port=port))))
 
 
-def import_device(name, entries):
-    reply = call(201, "POST", "/devices", {"name": name, "entries": entries})
-    return f"/devices/{json.loads(reply)['id']}"
+def sheet_values(device):
+    """Returns the review sheet's values, other than each sub-entry zero."""
+    return [row["Value"] for row in sheet_rows(f"{device}/sheet.csv") if row["Sub-index"] != "0"]
+
+
+def push(device, writes, port=PORTS[0]):
+    call(204, "POST", f"{device}/writes", {"writes": writes}, port)
+
+
+def save_baseline(device, name, port=PORTS[0]):
+    """Returns the baseline's path."""
+    reply = call(201, "POST", f"{device}/baselines", {"name": name}, port)
+    return f"{device}/baselines/{json.loads(reply)['id']}"
+
+
+def copy(source, spare, port=PORTS[0], key=None):
+    body = {"from": int(source.removeprefix("/devices/"))}
+    return json.loads(call(200, "POST", f"{spare}/copy", body, port, key))

@@ -1,28 +1,19 @@
 #!/usr/bin/env python3
 # Runs two copies of the built server on one database, to try baselines of the largest dictionaries,
 # and in real races.
-import csv
-import io
 import json
 from concurrent.futures import ThreadPoolExecutor
 from datetime import datetime
 
-from harness import PORTS, call, entry, import_device, sub_entry, two_servers
-
-MAX_SUB_ENTRIES = 20_000
-
-
-def get(path, port=PORTS[0]):
-    return json.loads(call(200, "GET", path, port=port))
+from devices import (
+    FIRST_STRING, SECOND_STRING, entry, import_device, import_largest, import_pair, set_both, sub_entry,
+    writes_to_largest,
+)
+from harness import PORTS, call, get, push, save_baseline, sheet_rows, two_servers
 
 
 def as_imported(device):
     return f"{device}/baselines/{get(f'{device}/baselines')['items'][0]['id']}"
-
-
-def save(device, name, port=PORTS[0]):
-    reply = call(201, "POST", f"{device}/baselines", {"name": name}, port)
-    return f"{device}/baselines/{json.loads(reply)['id']}"
 
 
 def try_restore_at_the_limit():
@@ -49,35 +40,22 @@ def try_restore_at_the_limit():
     assert get(f"{device}/entries/2/1")["value"] == 0 and get(f"{device}/entries/1/0")["value"] == 199
 
 
-def try_full_dictionary(width):
-    """Fills a dictionary with the longest names and strings, `width` to an entry, and changes them all."""
-    # JSON takes six bytes for each of these characters, so nothing is larger to send or to store.
-    name, first, second = "\x01" * 100, "\x02" * 255, "\x03" * 255
-    indexes, sub_indexes = range(MAX_SUB_ENTRIES // (width + 1)), range(1, width + 1)
-    strings = [sub_entry(at, "string", first, name) for at in sub_indexes]
-    device = import_device(f"{width} wide", [entry(index, strings, name) for index in indexes])
-    writes = [{"index": i, "sub_index": at, "value": second} for i in indexes for at in sub_indexes]
-    call(204, "POST", f"{device}/writes", {"writes": writes})
-    imported, rewritten = as_imported(device), save(device, "Rewritten")
+def try_restoring_largest(width):
+    """Every string differs from the baseline, so no comparison is longer."""
+    device = import_largest("Restored", width, FIRST_STRING)
+    writes = writes_to_largest(width, SECOND_STRING)
+    push(device, writes)
+    imported, rewritten = as_imported(device), save_baseline(device, "Rewritten")
 
-    rows = csv.DictReader(io.StringIO(call(200, "GET", f"{imported}/differences.csv")))
-    assert [(row["Value before"], row["Value now"]) for row in rows] == [(first, second)] * len(writes)
+    rows = sheet_rows(f"{imported}/differences.csv")
+    assert [(row["Value before"], row["Value now"]) for row in rows] == [(FIRST_STRING, SECOND_STRING)] * len(writes)
 
     call(204, "POST", f"{imported}/restore")
     assert get(f"{imported}/differences") == {"differences": [], "not_compared": []}
     found = get(f"{rewritten}/differences")["differences"]
     assert [(it["index"], it["sub_index"], it["before"]["value"], it["now"]["value"]) for it in found] == [
-        (write["index"], write["sub_index"], second, first) for write in writes
+        (write["index"], write["sub_index"], SECOND_STRING, FIRST_STRING) for write in writes
     ]
-
-
-def import_pair(name):
-    return import_device(name, [entry(index, [sub_entry(1, "uint16", 0)]) for index in (1, 2)])
-
-
-def set_both(device, n, port=PORTS[0]):
-    writes = [{"index": index, "sub_index": 1, "value": n} for index in (1, 2)]
-    call(204, "POST", f"{device}/writes", {"writes": writes}, port)
 
 
 def compare_pair(baseline, port=PORTS[0]):
@@ -94,7 +72,7 @@ def race_restores():
     def work(n):
         port = PORTS[n % 2]
         set_both(device, n, port)
-        baseline = save(device, f"Try {n}", port)
+        baseline = save_baseline(device, f"Try {n}", port)
         compare_pair(baseline, port)
         call(204, "POST", f"{baseline}/restore", port=port)
         return baseline
@@ -110,7 +88,7 @@ def race_saves():
     device = import_pair("Counted")
     with ThreadPoolExecutor(8) as pool:
         counting = pool.submit(lambda: [set_both(device, n) for n in range(1, 100)])
-        list(pool.map(lambda n: save(device, f"Try {n}", PORTS[n % 2]), range(1, 100)))
+        list(pool.map(lambda n: save_baseline(device, f"Try {n}", PORTS[n % 2]), range(1, 100)))
         counting.result()
 
     set_both(device, 100)
@@ -125,4 +103,4 @@ with two_servers():
     race_saves()
     try_restore_at_the_limit()
     for width in (0, 1, 249):
-        try_full_dictionary(width)
+        try_restoring_largest(width)

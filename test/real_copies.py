@@ -1,24 +1,13 @@
 #!/usr/bin/env python3
 # Runs two copies of the built server on one database, to copy the settings of the largest
 # dictionaries, and in real races.
-import csv
-import io
-import json
 from concurrent.futures import ThreadPoolExecutor
 
-from harness import PORTS, call, entry, import_device, sub_entry, two_servers
-
-MAX_SUB_ENTRIES = 20_000
-
-
-def copy(source, spare, port=PORTS[0], key=None):
-    body = {"from": int(source.removeprefix("/devices/"))}
-    return json.loads(call(200, "POST", f"{spare}/copy", body, port, key))
-
-
-def values(device):
-    rows = csv.DictReader(io.StringIO(call(200, "GET", f"{device}/sheet.csv")))
-    return [row["Value"] for row in rows if row["Sub-index"] != "0"]
+from devices import (
+    FIRST_STRING, SECOND_STRING, entry, import_device, import_largest, import_pair, largest_indexes, set_both,
+    sub_entry, writes_to_largest,
+)
+from harness import PORTS, call, copy, push, save_baseline, sheet_values, two_servers
 
 
 def all_skipped(entries, code):
@@ -32,13 +21,13 @@ def all_skipped(entries, code):
     }
 
 
-def try_full_of_bytes():
+def try_copying_most_bytes():
     def full_of(n):
         return [entry(index, [sub_entry(at, "uint8", n) for at in range(1, 200)]) for index in range(1, 101)]
 
     source, spare = import_device("Ones", full_of(1)), import_device("Zeros", full_of(0))
     assert copy(source, spare) == {"copied": 19_900, "skipped": []}
-    assert values(spare) == ["1"] * 19_900
+    assert sheet_values(spare) == ["1"] * 19_900
 
     empty = import_device("Empty", [])
     for port in PORTS:
@@ -57,43 +46,22 @@ def try_longest_reply():
     # The retry gets the first reply, though a new copy wouldn't.
     call(204, "POST", f"{spare}/entries/65535", sub_entry(255, "uint8", 7))
     assert copy(source, spare, PORTS[1], key="the-longest-reply") == expected
-    assert values(spare) == ["7"]
+    assert sheet_values(spare) == ["7"]
 
 
-def try_full_dictionaries(width):
-    """Fills two dictionaries with the longest names and strings, `width` to an entry."""
-    # JSON takes six bytes for each of these characters, so nothing is larger to store.
-    name, first, second = "\x01" * 100, "\x02" * 255, "\x03" * 255
-    indexes = range(MAX_SUB_ENTRIES // (width + 1))
-
-    def import_full(role, value):
-        strings = [sub_entry(at, "string", value, name) for at in range(1, width + 1)]
-        return import_device(f"{role}, {width} wide", [entry(index, strings, name) for index in indexes])
-
-    source, spare = import_full("Source", first), import_full("Spare", second)
-    assert copy(source, spare) == {"copied": len(indexes) * width, "skipped": []}
-    assert values(spare) == [first] * len(indexes) * width
+def try_copying_largest(width):
+    source, spare = import_largest("Source", width, FIRST_STRING), import_largest("Spare", width, SECOND_STRING)
+    count = len(largest_indexes(width)) * width
+    assert copy(source, spare) == {"copied": count, "skipped": []}
+    assert sheet_values(spare) == [FIRST_STRING] * count
 
 
-def try_full_of_secrets(width):
+def try_copying_largest_secrets(width):
     """Every row of these is saved on each copy or batch, though no value changes."""
-    name, secret = "\x01" * 100, "\x02" * 255
-    indexes, sub_indexes = range(MAX_SUB_ENTRIES // (width + 1)), range(1, width + 1)
-    strings = [sub_entry(at, "string", secret, name) for at in sub_indexes]
-    entries = [entry(index, strings, name, "write_only") for index in indexes]
-    source, spare = (import_device(f"{role}, {width} secrets wide", entries) for role in ("Source", "Spare"))
-    writes = [{"index": i, "sub_index": at, "value": secret} for i in indexes for at in sub_indexes]
-    call(204, "POST", f"{source}/writes", {"writes": writes})
+    source, spare = (import_largest(name, width, FIRST_STRING, "write_only") for name in ("Lock", "Spare lock"))
+    writes = writes_to_largest(width, FIRST_STRING)
+    push(source, writes)
     assert copy(source, spare) == {"copied": len(writes), "skipped": []}
-
-
-def import_pair(name):
-    return import_device(name, [entry(index, [sub_entry(1, "uint16", 0)]) for index in (1, 2)])
-
-
-def set_both(device, n, port=PORTS[0]):
-    writes = [{"index": index, "sub_index": 1, "value": n} for index in (1, 2)]
-    call(204, "POST", f"{device}/writes", {"writes": writes}, port)
 
 
 def race_batches():
@@ -104,7 +72,7 @@ def race_batches():
         last = 0
         for _ in range(50):
             copy(source, spare, port)
-            first, second = map(int, values(spare))
+            first, second = map(int, sheet_values(spare))
             assert last <= first == second, (last, first, second)
             last = first
 
@@ -122,18 +90,18 @@ def race_opposite_copies():
             set_both(left, n)
             set_both(right, 1000 + n)
             jobs = [pool.submit(copy, left, right, PORTS[0]), pool.submit(copy, right, left, PORTS[1])]
-            jobs += [pool.submit(call, 201, "POST", f"{it}/baselines", {"name": f"Try {n}"}) for it in (left, right)]
+            jobs += [pool.submit(save_baseline, it, f"Try {n}") for it in (left, right)]
             for job in jobs:
                 job.result()
-            assert values(left) == values(right)
+            assert sheet_values(left) == sheet_values(right)
 
 
 with two_servers():
     race_batches()
     race_opposite_copies()
-    try_full_of_bytes()
+    try_copying_most_bytes()
     try_longest_reply()
     for width in (0, 1, 249):
-        try_full_dictionaries(width)
+        try_copying_largest(width)
     for width in (1, 249):
-        try_full_of_secrets(width)
+        try_copying_largest_secrets(width)
