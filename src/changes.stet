@@ -68,6 +68,8 @@ fn refuse_unread<A: record of Input>(call: Call) {
 
 data NoFields is Json {}
 
+// Whether one of the handler's inputs, A, is read from the body. It's worked out from their types
+// when the program is built, and doesn't look at any request.
 const reads_body<A: record of Input>: Bool = {
   var found = false
   for _part<F> in A { found = found or F.source == :body }
@@ -113,6 +115,11 @@ fn in_queue(
 }
 
 // A method and a path that only engineers may call. A is the handler's inputs.
+//
+// `router.writes` takes a route that's already planned, and the library's own `verbs.Route` keeps
+// its plan private, so `add` needs this one. FromLiteral lets it be written as a string, such as
+// "POST /devices/:id/copy". `plan` then runs when the program is built, so a path that doesn't
+// match the handler's inputs won't compile.
 pub type Route<A> { planned: read http.Planned<http.Writes, Engineer> }
 
 pub Route<A: record of Input> is FromLiteral<()> {

@@ -258,6 +258,10 @@ pub fn Dictionary.apply(edit self, change: Change) {
     :writes(writes) => @write_all(writes)
     :add(index, new) => @add_sub_entry(index, new)
     :remove(index, sub_index) => @remove_sub_entry(index, sub_index)
+
+    // This check is wanted. A baseline comes from the database, where another program may have
+    // added or deleted an entry, so each restore tests that it still suits the dictionary.
+    // allow(slow-guard): it's one pass, and the restore goes through the same entries anyway.
     :restore(baseline) => @restore(baseline)
   }
 }

@@ -102,8 +102,12 @@ pub fn change_device(edit tx: Tx, device_id: Int, change: Change) {
 
 // Both dictionaries are locked, so that two copies in opposite directions can't swap their values.
 pub fn copy_settings(edit tx: Tx, source_id: Int, spare_id: Int) -> CopyReport {
-  // Only a copy locks two dictionaries. It first takes its turn with other copies by the devices'
-  // rows, in order of id, so it can't deadlock. A stronger lock would stop a baseline's insert.
+  // Only a copy locks two dictionaries. It first locks the devices' rows, in order of id, so copies
+  // that share a device take turns. A stronger lock would stop a baseline's insert.
+  //
+  // Copies between unrelated devices can still deadlock, since two dictionaries may share one of
+  // the library's locks. Postgres then ends one copy, and the library runs it again. Its caller
+  // only waits about a second longer.
   found = tx.all<Int>(
     "select id from device where id in ({source_id}, {spare_id}) order by id for no key update"
   )
