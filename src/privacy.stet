@@ -167,20 +167,6 @@ proof fn addresses_show_likeness(
   }
 
   claim are_alike(a, b)
-
-  prove every index, entry in a.entries {
-    b.entries.get(index) is some(other) and entries_are_alike(entry, other)
-  } by {
-    if u16.of(index) is some(named) {
-      prove every sub_index: u8 {
-        entry.sub_entries.value.get(sub_index) == sub_entry_at(a, named, sub_index)
-          and b.entries[index].sub_entries.value.get(sub_index) == sub_entry_at(b, named, sub_index)
-      }
-    } else {
-      prove identical(a.entries.get(index), was_a.entries.get(index))
-      prove identical(b.entries.get(index), was_b.entries.get(index))
-    }
-  }
 }
 
 // A secret differs just if its count does, and the counts are the same in both.
@@ -297,12 +283,9 @@ pub fn copies_agree(
 
   // Each copy makes its list too, so this leaves out no call that returns.
   (settings_a, settings_b) = (from_a.settings(), from_b.settings())
-  prove every at: Address { settings_a.has(at) == settings_b.has(at) } by {
-    prove at == Address { index: at.index, sub_index: at.sub_index }
-  }
+  prove every at: Address { settings_a.has(at) == settings_b.has(at) }
 
   proof same_members_sorted(settings_a, settings_b, comes_before)
-  prove skipped_among(settings_a, a, from_a) == skipped_among(settings_b, b, from_b)
 
   prove every index: u16, sub_index: u8 {
     sub_entries_are_alike(
@@ -313,11 +296,6 @@ pub fn copies_agree(
   }
 
   is_same = a.copy_from(from_a) == b.copy_from(from_b)
-
-  prove every index: u16, sub_index: u8 {
-    sub_entry_at(a, index, sub_index) == after_copy(old a, from_a, index, sub_index)
-      and sub_entry_at(b, index, sub_index) == after_copy(old b, from_b, index, sub_index)
-  }
 
   proof addresses_show_likeness(old a, a, old b, b)
   is_same
